@@ -1,0 +1,124 @@
+// What one seed's animation is about: who does what, why, and where.
+import random { Rng }
+import ./cast { Role }
+import ./chain { Chain }
+import ./reasons
+import ./scene { Deed, Scene, Sign }
+
+// One lap's encounter.
+pub data Visit { role: Role, found: Scene, seen: Sign, reason: Text, deed: Deed }
+
+pub fn Visit.left(self) -> Scene { @found.after(@deed) }
+
+// The next stranger finds just what the last one left. What they notice is in view, and wasn't
+// until the last one came. What they do about it is possible, and doesn't just reverse the last
+// deed.
+spec fn follows(next: Visit, last: Visit) -> Bool {
+  next.found == last.left()
+    and next.found.shows(next.seen)
+    and not last.found.shows(next.seen)
+    and reasons.reason(next.seen, next.deed) is not none
+    and next.found.allows(next.deed)
+    and not next.deed.undoes(last.deed)
+}
+
+// Each visit follows the one before, and the first follows the last.
+pub spec fn goes_round(visits: [Visit]) -> Bool {
+  visits.size > 0
+    and follows(visits[0], visits[visits.size - 1])
+    and every lap in 1..visits.size { follows(visits[lap], visits[lap - 1]) }
+}
+
+// Pairs of places that a tired baggage handler might confuse.
+const mixups: List<(Text, Text)> = [
+  ("Oslo", "Osaka"),
+  ("Lima", "Lille"),
+  ("Perth", "Porto"),
+  ("Genoa", "Geneva"),
+  ("Dakar", "Dhaka"),
+  ("Turin", "Tunis"),
+  ("Bern", "Bergen"),
+  ("Quito", "Kyoto"),
+  ("Cork", "Corfu"),
+  ("Malmo", "Malta"),
+  ("Riga", "Rio"),
+  ("Basel", "Basra"),
+]
+
+pub data Story { seed: u64, right_city: Text, wrong_city: Text, visits: List<Visit> }
+
+// How well a loop suits the people who would act it, with enough luck that the same few don't win.
+fn appeal(candidate: Chain, roles: [Role], edit rng: Rng) -> F64 {
+  var in_character = 0
+  for lap, deed in candidate.deeds {
+    if cast.habits(roles[lap]).has(deed) { in_character += 1 }
+  }
+
+  F64(in_character) / F64(candidate.deeds.size) + 0.2 * rng.float()
+}
+
+// Casts the roles in a loop, in order.
+pub fn cast_visits(kindnesses: Chain, roles: [Role]) -> List<Visit> {
+  proved require kindnesses.is_loop()
+  claim goes_round(result)
+
+  laps = kindnesses.deeds.size
+  List.filled_by(laps, lap => {
+    deed = kindnesses.deeds[lap]
+    seen = kindnesses.deeds[if lap == 0 { laps - 1 } else { lap - 1 }].leaves
+    reason = reasons.reason(seen, deed) else panic("each deed in a loop answers the one before")
+    Visit { role: roles[lap], found: kindnesses.scenes[lap], seen, reason, deed }
+  })
+}
+
+pub fn Story.new(seed: u64) -> Story {
+  claim goes_round(result.visits)
+
+  var rng = random.new(seed)
+  roles = cast.queue(seed)
+  loops = chain.all_loops()
+  appeals = loops.map(candidate => appeal(candidate, roles, edit rng))
+  best = appeals.find_max_by(score => score) else panic("there are loops")
+
+  (one, other) = mixups[rng.below(mixups.size)]
+  (right_city, wrong_city) = if rng.chance(0.5) { (one, other) } else { (other, one) }
+  Story { seed, right_city, wrong_city, visits: cast_visits(loops[best], roles) }
+}
+
+// The story in words, with a line for each lap.
+pub fn Story.summary(self) -> Text {
+  var lines = List<Text>()
+  lines.push("A suitcase for {@right_city} goes round and round in {@wrong_city}.")
+  for lap, visit in @visits {
+    lines.push("{lap + 1}. A {visit.role.name} {telling(visit.deed)}: \"{visit.reason}\"")
+  }
+
+  lines.push("Everything is as it began.")
+  lines.join("\n")
+}
+
+// What a stranger did, to follow their name.
+pub table telling(deed: Deed) -> Str {
+  :stand_up       => "stood it upright"
+  :lay_down       => "laid it down to rest"
+  :tie_bow        => "tied a ribbon to its handle"
+  :untie_bow      => "untied its bow"
+  :mend_with_bow  => "mended its strap with the bow"
+  :bind_strap     => "bound its strap with a ribbon"
+  :free_strap     => "took the ribbon off its strap"
+  :wrap_scarf     => "wrapped it in a scarf"
+  :unwrap_scarf   => "took its scarf off"
+  :tuck_in        => "tucked it in with a scarf"
+  :spread_scarf   => "made the scarf a blanket"
+  :uncover        => "took its blanket off"
+  :lend_hat       => "gave it a hat"
+  :remove_hat     => "took its hat off"
+  :open_umbrella  => "put an umbrella over it"
+  :furl_umbrella  => "put the umbrella away"
+  :give_flower    => "gave it a flower"
+  :water_flower   => "put its flower in water"
+  :lend_bear      => "gave it a bear"
+  :shelve_bear    => "put the bear back"
+  :lend_glasses   => "lent it sunglasses"
+  :remove_glasses => "took its sunglasses off"
+}

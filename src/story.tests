@@ -1,0 +1,17 @@
+test "seed 0 is the spec's story" {
+  expect Story(0).visits[..4].map(visit => (visit.role, visit.deed))
+    == [(:pilot, :stand_up), (:child, :tie_bow), (:cleaner, :lay_down), (:nurse, :mend_with_bow)]
+}
+
+test "seeds differ in what's done as well as in who does it, and it's mostly in character" {
+  var chains = Set<List<Deed>>(), laps = 0, in_character = 0
+  for seed in 0..40 {
+    visits = Story(u64(seed)).visits
+    chains.add(visits.map(visit => visit.deed))
+    laps += visits.size
+    in_character += visits.count(visit => cast.habits(visit.role).has(visit.deed))
+  }
+
+  expect chains.size >= 36
+  expect 2 * in_character > laps
+}
