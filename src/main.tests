@@ -26,3 +26,14 @@ test "a bad seed is refused, and a file that can't be saved is reported" with sc
     }
   })
 }
+
+test "the story is drawn, unless it's asked for in words" with scenarios {
+  with_tool(() => {
+    drawn = run_command("--seed 0").stdout
+    expect drawn.starts_with("<svg ") and drawn.ends_with("</svg>\n")
+
+    told = run_command("--seed 0 --words").stdout.lines()
+    expect told[0] == "A suitcase for Malmo goes round and round in Malta."
+    expect told[1] == "1. A pilot stood it upright: \"Fragile, it says, and this way up.\""
+  })
+}

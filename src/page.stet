@@ -1,0 +1,41 @@
+// The notebook page, as a whole SVG file.
+import markup
+import ./pencil { Colour }
+import ./story { Story }
+
+const width = 1280
+const height = 800
+
+// The red rule, to the right of which the observer writes.
+const margin_left = 920
+
+fn squared_paper() -> Html {
+  """
+    <pattern id='squares' width='20' height='20' patternUnits='userSpaceOnUse'>
+    <path d='M0 .5h20M.5 0v20' stroke='#8fb4cf' stroke-width='.8' opacity='.45'/>
+    </pattern>
+    <linearGradient id='gutter'><stop stop-color='#5b4a2a' stop-opacity='.3'/><stop offset='1' stop-color='#5b4a2a' stop-opacity='0'/></linearGradient>
+    <rect width='{width}' height='{height}' fill='{Colour.paper.hex}'/>
+    <rect width='{width}' height='{height}' fill='url(#squares)'/>
+    <rect width='36' height='{height}' fill='url(#gutter)'/>
+    <path d='M{margin_left} 0v{height}m3 0V0' stroke='#d9736d' opacity='.7'/>
+    """
+}
+
+pub fn svg(story: Story) -> Text {
+  drawing: Html = ""
+  page: Html = """
+    <svg xmlns='http://www.w3.org/2000/svg' viewBox='0 0 {width} {height}' role='img'>
+    <title>Notes on an Unclaimed Suitcase, no. {story.seed}</title>
+    <desc>{story.summary()}</desc>
+    <defs>{pencil.definitions()}<clipPath id='page'><rect width='{width}' height='{height}'/></clipPath></defs>
+    {squared_paper()}
+    <g clip-path='url(#page)' fill='none' stroke='{Colour.graphite.hex}' stroke-width='1.5' stroke-linecap='round' stroke-linejoin='round'>
+    {drawing}
+    </g>
+    </svg>
+
+    """
+
+  page.xml()
+}
