@@ -1,5 +1,7 @@
 // The notebook page, as a whole SVG file.
 import markup
+import ./geometry { point }
+import ./handwriting { write }
 import ./pencil { Colour }
 import ./story { Story }
 
@@ -22,8 +24,16 @@ fn squared_paper() -> Html {
     """
 }
 
+fn heading(story: Story) -> Html {
+  Html.join([
+    write("Notes on an Unclaimed Suitcase", point(60.0, 78.0), 1.55),
+    pencil.line("58,90 300,92 556,88|120,96 330,96 520,94"),
+    write("no. {story.seed}", point(62.0, 119.0), 0.8),
+  ])
+}
+
 pub fn svg(story: Story) -> Text {
-  drawing: Html = ""
+  drawing = heading(story)
   page: Html = """
     <svg xmlns='http://www.w3.org/2000/svg' viewBox='0 0 {width} {height}' role='img'>
     <title>Notes on an Unclaimed Suitcase, no. {story.seed}</title>
