@@ -22,6 +22,27 @@ pub fn Point.turned(self, degrees: F64) -> Point {
 
 pub fn Point.toward(self, other: Point, part: F64) -> Point { @plus(other.minus(self).times(part)) }
 
+// Where a drawing's origin is on the page, and how the drawing is turned and scaled about it.
+pub data Placement { at: Point, angle: F64 = 0.0, scale: F64 = 1.0 }
+
+// Where a point of the drawing is on the page.
+pub fn Placement.locate(self, local: Point) -> Point {
+  @at.plus(local.times(@scale).turned(@angle))
+}
+
+// The placement of something that's fixed to the drawing.
+pub fn Placement.carry(self, local: Placement) -> Placement {
+  Placement { at: @locate(local.at), angle: @angle + local.angle, scale: @scale * local.scale }
+}
+
+pub fn mix(from: F64, to: F64, part: F64) -> F64 { from + (to - from) * part }
+
+// Rises from 0 to 1 as `part` does, but starts and stops gently, and stays there beyond either end.
+pub fn ease(part: F64) -> F64 {
+  within = part.clamp(0.0, 1.0)
+  within * within * (3.0 - 2.0 * within)
+}
+
 // The nearest point that `text` writes exactly, so that steps between points add up without drift.
 pub fn Point.snapped(self) -> Point { point(@x.round_to(1), @y.round_to(1)) }
 

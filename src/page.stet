@@ -1,6 +1,8 @@
 // The notebook page, as a whole SVG file.
 import markup
+import ./carousel
 import ./geometry { point }
+import ./hall
 import ./handwriting { write }
 import ./pencil { Colour }
 import ./story { Story }
@@ -33,7 +35,7 @@ fn heading(story: Story) -> Html {
 }
 
 pub fn svg(story: Story) -> Text {
-  drawing = heading(story)
+  drawing = [heading(story), hall.backdrop(story.wrong_city), carousel.running(), hall.rack()]
   page: Html = """
     <svg xmlns='http://www.w3.org/2000/svg' viewBox='0 0 {width} {height}' role='img'>
     <title>Notes on an Unclaimed Suitcase, no. {story.seed}</title>

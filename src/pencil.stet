@@ -51,10 +51,12 @@ pub fn tremor(at: Point, pass: Int) -> Point {
   point(phase.sin(), (phase * 1.7 + 2.0).sin())
 }
 
-// The direction in which the line leaves `knot` for `next`, having come from `previous`.
-fn heading(previous: Point, knot: Knot, next: Point) -> Point {
-  onward = next.minus(knot.at).unit()
-  if knot.is_corner { onward } else { onward.plus(knot.at.minus(previous).unit()).unit() }
+// The Bezier handle with which the line leaves `knot` for `next`, having come from `previous`. It's
+// kept short enough that a short step after a long one doesn't loop.
+fn handle(previous: Point, knot: Knot, next: Point) -> Point {
+  onward = next.minus(knot.at).times(0.36)
+  through = next.minus(previous).times(0.2)
+  if knot.is_corner { onward } else { through.unit().times(min(through.length(), onward.length())) }
 }
 
 fn Stroke.knot(self, index: Int) -> Knot {
@@ -70,10 +72,9 @@ pub fn Stroke.path(self, shake: F64, pass: Int) -> Text {
     (start, end) = (@knot(i - 1), @knot(i))
     to = end.at.plus(tremor(end.at, pass).times(shake)).snapped()
     step = to.minus(from)
-    reach = step.length() * 0.36
-    bow = tremor(start.at.plus(end.at), pass).times(shake * min(reach / 16.0, 2.0))
-    leaving = heading(@knot(i - 2).at, start, end.at).times(reach).plus(bow)
-    arriving = heading(@knot(i + 1).at, end, start.at).times(reach).plus(step)
+    bow = tremor(start.at.plus(end.at), pass).times(shake * min(step.length() / 45.0, 2.0))
+    leaving = handle(@knot(i - 2).at, start, end.at).plus(bow)
+    arriving = handle(@knot(i + 1).at, end, start.at).plus(step)
     path.add("{leaving.text()} {arriving.text()} {step.text()} ")
     from = to
   }

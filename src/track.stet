@@ -104,3 +104,10 @@ pub fn jointed(joints: [List<Point>]) -> Html {
   bending = animation(:points, joints.map(each_tick => each_tick.flat_map(pair)))
   "<polyline points='{first}'>{bending}</polyline>"
 }
+
+// Slides a dashed line forward by one `period` of its dashes, over and over.
+pub fn sliding_dashes(period: F64, ticks: Int) -> Html {
+  markup.any_html("""
+    <animate attributeName='stroke-dashoffset' dur='{seconds(ticks)}s' repeatCount='indefinite' from='{number(period, 3)}' to='0'/>
+    """)
+}
