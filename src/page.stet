@@ -42,7 +42,7 @@ pub fn svg(story: Story) -> Text {
     <desc>{story.summary()}</desc>
     <defs>{pencil.definitions()}<clipPath id='page'><rect width='{width}' height='{height}'/></clipPath></defs>
     {squared_paper()}
-    <g clip-path='url(#page)' fill='none' stroke='{Colour.graphite.hex}' stroke-width='1.5' stroke-linecap='round' stroke-linejoin='round'>
+    <g clip-path='url(#page)' fill='none' stroke='{Colour.graphite.hex}' stroke-width='1.2' stroke-linecap='round' stroke-linejoin='round'>
     {drawing}
     </g>
     </svg>
