@@ -94,6 +94,12 @@ pub fn Pose.skeleton(self) -> Skeleton {
   }
 }
 
+// How far to stand from something at this height, to handle it. A high thing needs one to be close.
+pub fn working_distance(y: F64) -> F64 {
+  rise = max(standing_hip.y + shoulder_on_torso.y - y - 10.0, 0.0)
+  (easy_reach * easy_reach - rise * rise).clamp(50.0 * 50.0, 105.0 * 105.0).sqrt()
+}
+
 // The arm's length as a multiple of what it should be. It's over 1 if the hand is out of reach.
 pub fn Skeleton.stretch(self) -> F64 {
   (@near_arm.root.distance(@near_arm.bend) + @near_arm.bend.distance(@near_arm.end)) / arm_length

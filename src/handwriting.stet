@@ -67,9 +67,9 @@ table letter(character: Char) -> Str? {
   '7'  => "0,15.7 9,16! 3,0"
   '8'  => "4.5,16 1,12.7 4.5,8.3 8.3,4 4,0 0,4 4.5,8.5 8,12.7 4.5,16"
   '9'  => "8,13 4.5,16 0.3,12 3.3,8 8.3,13! 6.7,0"
-  '.'  => "0.3,0 0.9,0.8! 0.2,0.8"
-  ','  => "1.5,1 1.2,-1.5 0,-3.5"
-  ':'  => "0.3,1 0.9,1.8! 0.2,1.8|0.5,8 1.1,8.8! 0.4,8.8"
+  '.'  => "1,0 2,0.6 1.2,1.3 z"
+  ','  => "2,1 1.7,-1.5 0.5,-3.5"
+  ':'  => "1,0.5 2,1.1 1.2,1.8 z|1,7.5 2,8.1 1.2,8.8 z"
   '!'  => "1.5,17 0.8,5.5|0.3,0 0.9,0.8! 0.2,0.8"
   '?'  => "0,14 3.7,17 7.5,13.5 4.3,9 3.3,5|3,0 3.6,0.8! 2.9,0.8"
   '\'' => "1.2,18 0,13.5"

@@ -34,6 +34,14 @@ pub fn resting_on(ground: Placement, angle: F64) -> Placement {
   ground.carry(Placement { at: point(0.0, -half_width * sin - half_height * cos), angle })
 }
 
+// Where it's held to be tipped.
+pub const handle = point(0.0, -75.0)
+
+// Where it's held to be slid along, which is on the side that faces the stranger.
+pub fn flank(angle: F64) -> Point {
+  if angle < -45.0 { point(24.0, -58.0) } else { point(-40.0, -4.0) }
+}
+
 fn finish(style: Finish) -> Html {
   match style {
     :leather => line("-36,-54! 22,-55|36,-38 36,55! -36,55! -36,-54", :brown, 0.8)

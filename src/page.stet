@@ -1,9 +1,14 @@
 // The notebook page, as a whole SVG file.
 import markup
+import random
+import ./action
 import ./carousel
+import ./film { Film }
 import ./geometry { point }
 import ./hall
 import ./handwriting { write }
+import ./luggage { Luggage }
+import ./props
 import ./pencil { Colour }
 import ./story { Story }
 
@@ -34,8 +39,27 @@ fn heading(story: Story) -> Html {
   ])
 }
 
+// Everything that's pencilled on the page, from back to front.
+fn picture(story: Story) -> List<Html> {
+  var rng = random.stream(story.seed, 1)
+  look = Luggage(story.right_city, edit rng)
+  film = Film(story.visits)
+
+  var layers: List<Html> = [
+    heading(story),
+    hall.backdrop(story.wrong_city),
+    carousel.running(),
+    hall.rack(),
+    action.suitcase(look, film.frames),
+  ]
+
+  for thing in props.all { layers.push(action.prop(thing, film.frames)) }
+  for lap, visit in story.visits { layers.push(action.stranger(lap, visit, film, edit rng)) }
+  layers
+}
+
 pub fn svg(story: Story) -> Text {
-  drawing = [heading(story), hall.backdrop(story.wrong_city), carousel.running(), hall.rack()]
+  drawing = picture(story)
   page: Html = """
     <svg xmlns='http://www.w3.org/2000/svg' viewBox='0 0 {width} {height}' role='img'>
     <title>Notes on an Unclaimed Suitcase, no. {story.seed}</title>

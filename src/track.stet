@@ -1,6 +1,6 @@
 // Turns a value for each tick of the loop into an SVG animation that repeats forever.
 import markup
-import ./geometry { Point, number }
+import ./geometry { Placement, Point, number, point }
 
 pub const ticks_per_second = 20
 
@@ -91,6 +91,12 @@ pub fn turned(drawing: Html, angles: [F64]) -> Html {
 pub fn scaled(drawing: Html, factors: [Point]) -> Html {
   first = "{number(factors[0].x, 3)} {number(factors[0].y, 3)}"
   "<g transform='scale({first})'>{animation(:scale, factors.map(pair))}{drawing}</g>"
+}
+
+pub fn following(drawing: Html, placements: [Placement]) -> Html {
+  sized = scaled(drawing, placements.map(placement => point(placement.scale, placement.scale)))
+  angled = turned(sized, placements.map(placement => placement.angle))
+  moved(angled, placements.map(placement => placement.at))
 }
 
 pub fn faded(drawing: Html, opacities: [F64]) -> Html {

@@ -1,0 +1,103 @@
+import ./cast { Role }
+import ./chain
+import ./story
+
+data Showing { visits: List<Visit>, film: Film }
+
+// One of every so many loops, with the roles taking turns so that each gets to do each deed.
+fn showings(one_in: Int, watch: fn(Showing)) {
+  for index, kindnesses in chain.all_loops() {
+    if index % one_in != 0 or not kindnesses.is_loop() { continue }
+    roles = List.filled_by(9, lap => Role.all[(index / one_in + 7 * lap) % Role.all.size])
+    visits = story.cast_visits(kindnesses, roles)
+    watch(Showing { visits, film: Film(visits) })
+  }
+}
+
+test "the last frame is the first, and the belt's slats line up too" {
+  showings(10, showing => {
+    frames = showing.film.frames
+    expect frames[frames.size - 1] == frames[0]
+    expect frames.size % carousel.ticks_per_slat == 0
+  })
+}
+
+test "each stranger finds and leaves the picture as the story says" {
+  showings(10, showing => {
+    for lap, visit in showing.visits {
+      timing = showing.film.timings[lap]
+      for (tick, scene) in [(timing.begins, visit.found), (timing.released, visit.left())] {
+        frame = showing.film.frames[tick]
+        expect frame.lap == lap and frame.angle == F64(luggage.tilt(scene.suitcase))
+        for thing in props.all {
+          (prop, spot) = (frame.prop(thing), scene.spot(thing))
+          expect prop.spot == spot
+          expect prop.placement == props.anchor(spot, frame.ground, frame.angle)
+          expect prop.unfolded == if props.unfolded_part(spot) is none { 0.0 } else { 1.0 }
+        }
+      }
+    }
+  })
+}
+
+// Where a point of the page is, as seen from the suitcase.
+fn Frame.aboard(self, at: Point) -> Point {
+  suitcase = @suitcase()
+  at.minus(suitcase.at).turned(-suitcase.angle).times(1.0 / suitcase.scale)
+}
+
+// The same, as seen from the ground that it stands on.
+fn Frame.beside(self, at: Point) -> Point { at.minus(@ground.at).times(1.0 / @ground.scale) }
+
+test "nothing moves, turns or unfolds without a hand on it, unless the belt carries it" {
+  showings(10, showing => {
+    frames = showing.film.frames
+    sizes = showing.visits.map(visit => costume.of(visit.role).size)
+    for tick, now in frames {
+      before = frames[(tick - 1).floor_mod(frames.size)]
+      hand = hand_on_page(now.pose, sizes[now.lap])
+
+      is_on_belt = now.ground.at.y <= carousel.place(0.0).at.y
+      if now.angle != before.angle or (now.ground != before.ground and not is_on_belt) {
+        expect now.aboard(hand).x.abs() <= 42.0 and now.aboard(hand).y.abs() <= 79.0
+      }
+
+      for i, prop in now.props {
+        (is_at, was_at) = (prop.placement.at, before.props[i].placement.at)
+        is_still = prop.placement == before.props[i].placement
+        slip_on_suitcase = now.aboard(is_at).distance(before.aboard(was_at))
+        slip_on_belt = now.beside(is_at).distance(before.beside(was_at))
+        is_carried = prop.spot.is_lent and min(slip_on_suitcase, slip_on_belt) < 0.001
+
+        if prop.unfolded != before.props[i].unfolded or not (is_still or is_carried) {
+          expect hand.distance(is_at) < 10.0
+        }
+      }
+    }
+  })
+}
+
+test "nothing jumps, and strangers only change places off the page" {
+  showings(10, showing => {
+    frames = showing.film.frames
+    for tick, now in frames {
+      before = frames[(tick - 1).floor_mod(frames.size)]
+      expect now.ground.at.distance(before.ground.at) < 13.0
+      expect (now.angle - before.angle).abs() < 5.0
+      expect (now.pose.x - before.pose.x).abs() < 14.0
+      expect now.pose.hand.distance(before.pose.hand) < 45.0
+      if now.lap != before.lap { expect before.pose.x <= -90.0 }
+      for i, prop in now.props {
+        expect prop.placement.at.distance(before.props[i].placement.at) < 35.0
+        expect (prop.placement.angle - before.props[i].placement.angle).abs() < 32.0
+        expect (prop.unfolded - before.props[i].unfolded).abs() < 0.12
+      }
+    }
+  })
+}
+
+test "even the child can reach everything" {
+  showings(10, showing => {
+    for frame in showing.film.frames { expect frame.pose.skeleton().stretch() < 1.05 }
+  })
+}
