@@ -1,0 +1,59 @@
+import ./cast { Role }
+import ./chain
+import ./story
+
+// Tries one of every so many loops, with the roles taking turns.
+fn margins(watch: fn(Margin, Film)) {
+  for index, kindnesses in chain.all_loops() {
+    if index % 10 != 5 or not kindnesses.is_loop() { continue }
+    roles = List.filled_by(9, lap => Role.all[(index / 10 + 7 * lap) % Role.all.size])
+    visits = story.cast_visits(kindnesses, roles)
+    film = Film(visits)
+    watch(Margin(visits, film), film)
+  }
+}
+
+test "a lap is written up after it has happened, and before the next kindness" {
+  margins((margin, film) => {
+    for entry in margin.entries {
+      left = film.frames[film.timings[entry.lap].released]
+      expect entry.begins >= film.timings[entry.lap].released
+      expect film.frames[entry.ends].angle == left.angle
+      expect film.frames[entry.ends].props.map(prop => prop.spot)
+        == left.props.map(prop => prop.spot)
+    }
+  })
+}
+
+test "the subject is shivering, with no scarf, when it's said to seem cold" {
+  margins((margin, film) => {
+    last = margin.entries[margin.entries.size - 1]
+    expect last.content == :words("Subject seems cold.", 1.0)
+    expect film.frames[last.begins].shiver > 0.5
+    expect film.frames[last.begins].prop(:scarf).spot == :scarf_on_rack
+  })
+}
+
+test "every entry fits, is finished before the rubbing out, and is gone by the end of the loop" {
+  margins((margin, _) => {
+    var baseline = top - 5.0
+    for entry in margin.entries {
+      expect entry.start.x + entry.width <= right + 2.0 and entry.start.y <= bottom
+      if entry.content is :words(_, _) {
+        expect entry.start.y > baseline + 19.9
+        baseline = entry.start.y
+      }
+
+      expect entry.ends + 10 < margin.rubbing_begins()
+      expect margin.ink(entry, entry.ends) == 1.0
+      expect margin.ink(entry, 0) == 0.0 and margin.ink(entry, margin.ticks - 1) == 0.0
+    }
+  })
+}
+
+test "the observer's hand is off the page at the seam" {
+  margins((margin, _) => {
+    hands = margin.hands()
+    expect hands[0].at.x > 1290.0 and hands[hands.size - 1].at.x > 1290.0
+  })
+}
