@@ -109,11 +109,7 @@ pub fn stranger(lap: Int, visit: Visit, whole: Film, edit rng: Rng) -> Html {
   frames = whole.frames.map(frame => if frame.lap == lap { frame } else { offstage })
   clothes = costume.of(visit.role)
   size = clothes.size
-  person = Puppet {
-    number: lap,
-    costume: clothes,
-    skin: puppet.skins[rng.below(puppet.skins.size)],
-  }
+  person = Puppet { number: lap, costume: clothes, skin: puppet.any_skin(edit rng) }
 
   captions = Html.join([
     write_centred("{lap + 1}. a {visit.role.name}", point(0.0, film.floor + 38.0), 0.85),

@@ -8,7 +8,10 @@ import ./geometry { point }
 import ./hall
 import ./handwriting { write }
 import ./luggage { Luggage }
+import ./margin
+import ./observer { Margin }
 import ./props
+import ./puppet
 import ./pencil { Colour }
 import ./story { Story }
 
@@ -55,6 +58,7 @@ fn picture(story: Story) -> List<Html> {
 
   for thing in props.all { layers.push(action.prop(thing, film.frames)) }
   for lap, visit in story.visits { layers.push(action.stranger(lap, visit, film, edit rng)) }
+  layers.push(margin.draw(story, look, Margin(story.visits, film), puppet.any_skin(edit rng)))
   layers
 }
 

@@ -1,12 +1,16 @@
 // Draws a person in costume, and animates them through a pose for each tick.
 import markup
+import random { Rng }
 import ./costume { Costume }
 import ./figure { Limb, Pose }
 import ./geometry { Point, point }
 import ./pencil { Colour, dot, line, oval, placed, shade, shape }
 import ./track
 
-pub const skins: List<Colour> = [:peach, :peach, :tan, :brown]
+pub fn any_skin(edit rng: Rng) -> Colour {
+  skins: List<Colour> = [:peach, :peach, :tan, :brown]
+  skins[rng.below(skins.size)]
+}
 
 // `number` has to differ for each person in a file, since their limbs' ids are made from it.
 pub data Puppet { number: Int, costume: Costume, skin: Colour }
