@@ -14,6 +14,7 @@ pub data Costume {
   // What's behind the face, and what's over it.
   hair: Html = "",
   hat: Html = "",
+  is_smiling: Bool = true,
 }
 
 fn short_skirt(colour: Colour) -> Html { shape("-24,-10! 25,-10! 40,66! 0,70 -39,66! z", colour) }
@@ -300,6 +301,7 @@ pub fn owner(coat: Colour) -> Costume {
     skirt: short_skirt(coat),
     front: buttons(:graphite),
     hat: cropped_hair(:black),
+    is_smiling: false,
   }
 }
 

@@ -7,6 +7,7 @@ import ./film { Film }
 import ./geometry { point }
 import ./hall
 import ./handwriting { write }
+import ./inset
 import ./luggage { Luggage }
 import ./margin
 import ./observer { Margin }
@@ -58,6 +59,9 @@ fn picture(story: Story) -> List<Html> {
 
   for thing in props.all { layers.push(action.prop(thing, film.frames)) }
   for lap, visit in story.visits { layers.push(action.stranger(lap, visit, film, edit rng)) }
+  layers.push(
+    inset.draw(story.right_city, look, film, story.visits.size, puppet.any_skin(edit rng))
+  )
   layers.push(margin.draw(story, look, Margin(story.visits, film), puppet.any_skin(edit rng)))
   layers
 }

@@ -22,7 +22,8 @@ fn Puppet.head(self) -> Html {
     shade("-3,8 2,5 7,9 2,13 z", :pink, 0.8),
     dot(6.0, -3.0, 2.3),
     dot(21.0, -3.0, 2.3),
-    line("2,-10 9,-12|18,-12 24,-10|10,16 15,19 21,16"),
+    line("2,-10 9,-12|18,-12 24,-10"),
+    line(if @costume.is_smiling { "10,16 15,19 21,16" } else { "9,20 15,16 21,19" }),
     @costume.hat,
   ])
 
