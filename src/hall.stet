@@ -1,8 +1,10 @@
-// The parts of the baggage hall that never move.
+// The parts of the baggage hall that nobody touches.
 import markup
+import ./carousel
 import ./geometry { point }
 import ./handwriting { write, write_centred }
 import ./pencil { box, line, shade, shape }
+import ./track
 
 fn sign(city: Str) -> Html {
   Html.join([
@@ -28,17 +30,29 @@ fn window() -> Html {
 // The air vent, whose draught is why an uncovered suitcase shivers on the back straight.
 fn vent() -> Html {
   slats = List.filled_by(4, i => "410,{184 + 8 * i} 502,{184 + 8 * i}").join("|")
+  draught = Html.join([
+    line("418,226 408,256 412,290 396,336|446,226 441,262 448,300 440,352", :sky, 2.0),
+    line("472,226 478,258 473,296 483,344|496,226 508,254 505,286 524,330", :sky, 2.0),
+  ])
+
   Html.join([
     box(402.0, 175.0, 108.0, 42.0, :steel),
     line(slats),
     write("air con.", point(520.0, 203.0), 0.7),
-    line("418,226 410,250 417,272 406,300|446,226 442,256 449,284 443,318", :sky, 1.6),
-    line("472,226 477,252 472,280 479,308|496,226 505,248 501,270 513,294", :sky, 1.6),
+    "<g stroke-dasharray='11 5'>{track.sliding_dashes(16.0, carousel.ticks_per_slat)}{draught}</g>",
   ])
 }
 
 pub fn backdrop(city: Str) -> Html {
   Html.join([line("44,414 300,415 600,413 904,415", width: 0.9), sign(city), window(), vent()])
+}
+
+// The observer's label for the carousel, which goes on its island.
+pub fn caption() -> Html {
+  Html.join([
+    write("fig. 1: the wrong carousel", point(596.0, 538.0), 0.72),
+    line("762,556 730,568 660,571|672,564 660,571! 673,577"),
+  ])
 }
 
 // The lost-property rack, with nothing on it but a jar of water.

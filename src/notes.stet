@@ -69,6 +69,14 @@ fn lap_seconds(film: Film, lap: Int) -> F64 {
   track.seconds((film.timings[lap].released - previous.released).floor_mod(film.frames.size))
 }
 
+fn rough_measure(lap: Int, seconds: Str, is_lying: Bool) -> Text {
+  if lap % 2 == 0 {
+    "About {seconds} s. Tilt: {if is_lying { "total" } else { "slight" }}."
+  } else {
+    "{seconds} s or so. {if is_lying { "Flat out" } else { "Nearly straight" }}."
+  }
+}
+
 // The sentences for a lap, each of which starts a new line. They're written as the lap ends.
 pub fn for_lap(lap: Int, visit: Visit, film: Film) -> List<Text> {
   event = "A {visit.role.name} {story.telling(visit.deed)}."
@@ -81,10 +89,7 @@ pub fn for_lap(lap: Int, visit: Visit, film: Film) -> List<Text> {
       "Lap {lap + 1}: {seconds.to_fixed(2)} s. Tilt: {number(tilt)}°.",
       "{visit.role.name[..1].upper_ascii()}{visit.role.name[1..]}: {clinical(visit.deed)}.",
     ]
-    :rough => [
-      "About {number(seconds, 0)} s. Tilt: {if tilt > 45.0 { "total" } else { "slight" }}.",
-      event,
-    ]
+    :rough => [rough_measure(lap, number(seconds, 0), is_lying: tilt > 45.0), event]
     :fanciful => [event, remarks(visit.deed).0]
     :fond => [event, remarks(visit.deed).1]
   }

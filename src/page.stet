@@ -1,10 +1,10 @@
 // The notebook page, as a whole SVG file.
 import markup
-import random
+import random { Rng }
 import ./action
 import ./carousel
 import ./film { Film }
-import ./geometry { point }
+import ./geometry { number, point }
 import ./hall
 import ./handwriting { write }
 import ./inset
@@ -35,6 +35,32 @@ fn squared_paper() -> Html {
     """
 }
 
+// Specks of bare paper, laid over the drawing so that its lines break up as graphite does.
+fn grain(edit rng: Rng) -> Html {
+  var specks = ""
+  for _ in 0..1100 {
+    specks.add("M{number(97.0 * rng.float())} {number(97.0 * rng.float())}l.6-.7")
+  }
+
+  """
+    <pattern id='grain' width='97' height='97' patternUnits='userSpaceOnUse'>
+    <path d='{specks}' stroke='{Colour.paper.hex}' stroke-width='.7' opacity='.5'/>
+    </pattern>
+    <rect width='{width}' height='{height}' fill='url(#grain)' stroke='none'/>
+    """
+}
+
+// The observer has been here for some time.
+fn tea_stain(edit rng: Rng) -> Html {
+  ring = Html.join([
+    pencil.line("-44,6 -33,-30 2,-45 36,-27 45,5 30,34 0,45 -26,36", :tan, 4.0),
+    pencil.line("-40,-14 -14,-40 20,-38|40,12 24,34 -8,41 -38,18", :brown, 1.5),
+  ])
+
+  at = point(740.0 + 100.0 * rng.float(), 745.0 + 20.0 * rng.float())
+  "<g opacity='.22'>{pencil.placed(ring, at, 360.0 * rng.float())}</g>"
+}
+
 fn heading(story: Story) -> Html {
   Html.join([
     write("Notes on an Unclaimed Suitcase", point(60.0, 78.0), 1.55),
@@ -50,9 +76,11 @@ fn picture(story: Story) -> List<Html> {
   film = Film(story.visits)
 
   var layers: List<Html> = [
+    tea_stain(edit rng),
     heading(story),
     hall.backdrop(story.wrong_city),
     carousel.running(),
+    hall.caption(),
     hall.rack(),
     action.suitcase(look, film.frames),
   ]
@@ -63,6 +91,7 @@ fn picture(story: Story) -> List<Html> {
     inset.draw(story.right_city, look, film, story.visits.size, puppet.any_skin(edit rng))
   )
   layers.push(margin.draw(story, look, Margin(story.visits, film), puppet.any_skin(edit rng)))
+  layers.push(grain(edit rng))
   layers
 }
 

@@ -8,7 +8,7 @@ import ./geometry { Point, point }
 pub table Colour | hex: Str {
   paper          | "#fbf7ea"
   white          | "#ffffff"
-  graphite       | "#38373f"
+  graphite       | "#45444c"
   black          | "#26252d"
   grey           | "#8d8f98"
   steel          | "#c3c9cf"
@@ -99,7 +99,7 @@ pub fn shade(outline: Str, colour: Colour, opacity: F64 = 1.0) -> Html {
 // Colours an outline in and draws round it twice, the second time lightly and less carefully.
 fn filled(outline: [Stroke], colour: Colour) -> Html {
   """
-    <path d='{path(outline, 0.4, 0)}' fill='url(#{colour.name})'/><path d='{path(outline, 1.2, 1)}' class='again'/>
+    <path d='{path(outline, 0.4, 0)}' fill='url(#{colour.name})'/><path d='{path(outline, 1.5, 1)}' class='again'/>
     """
 }
 
@@ -140,7 +140,7 @@ fn hatching(colour: Colour) -> Html {
 
 // What every pencilled drawing refers to. It has to be in the file once.
 pub fn definitions() -> Html {
-  "<style>.again\{stroke-width:.7;opacity:.4}</style>{Colour.all.map(hatching)}"
+  "<style>.again\{stroke-width:.7;stroke-opacity:.55}</style>{Colour.all.map(hatching)}"
 }
 
 test "an outline is read as strokes, corners and curves" {
