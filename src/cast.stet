@@ -42,8 +42,8 @@ pub table habits(role: Role) -> List<Deed> {
 }
 
 // This has no factor in common with the number of orders, so multiplying by it shuffles them all
-// and merges none.
-const scatter = 2_565_673_723
+// and merges none. Of such numbers, it's one that gives neighbouring seeds little in common.
+const scatter = 1_865_625_071
 
 // Returns the queue of strangers for a seed. A story uses the first seven or more.
 //

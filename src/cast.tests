@@ -11,7 +11,7 @@ fn rank(roles: [Role]) -> Int {
 }
 
 test "the seed can be worked out from the first seven strangers" (seed: u64) {
-  inverse = 6_958_387
+  inverse = 10_063_631
   expect scatter * inverse % orders_of_seven == 1
   expect i128(rank(queue(seed)[..7]) * inverse % orders_of_seven) == i128(seed) % orders_of_seven
 }
@@ -22,4 +22,12 @@ test "neighbouring seeds send different people" {
   var seen = Set<List<Role>>()
   for seed in 0..20_000 { seen.add(copy queue(u64(seed))[..7]) }
   expect seen.size == 20_000
+}
+
+test "nobody is in all of the first ten stories, or in none" {
+  for role in Role.all {
+    expect 2
+      <= List.filled_by(10, seed => queue(u64(seed))).count(roles => roles[..7].has(role))
+      <= 8
+  }
 }

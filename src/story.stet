@@ -54,7 +54,11 @@ fn appeal(candidate: Chain, roles: [Role], edit rng: Rng) -> F64 {
     if cast.habits(roles[lap]).has(deed) { in_character += 1 }
   }
 
-  F64(in_character) / F64(candidate.deeds.size) + 0.2 * rng.float()
+  // "They took your bear?" is a puzzling thing to hear before one has seen the bear taken.
+  opening = candidate.deeds[candidate.deeds.size - 1].leaves
+  puzzlement = if opening is :furled_umbrella | :flower_in_jar | :bear_on_shelf { 1.0 } else { 0.0 }
+
+  F64(in_character) / F64(candidate.deeds.size) + 0.2 * rng.float() - puzzlement
 }
 
 // Casts the roles in a loop, in order.
