@@ -78,8 +78,8 @@ pub fn of(role: Role) -> Costume {
       legs: :sky,
       skirt: short_skirt(:orange),
       back: shape("-22,-92 -44,-86 -50,-50 -42,-30 -22,-32 z", :green),
-      hair: shape("-22,-14! -42,-22 -54,-2! -38,2 z|18,-22! 36,-34 50,-20! 36,-14 z", :brown),
-      hat: cropped_hair(:brown),
+      hair: shape("-22,-14! -42,-22 -54,-2! -38,2 z|18,-22! 36,-34 50,-20! 36,-14 z", :black),
+      hat: cropped_hair(:black),
     }
     :cleaner => Costume {
       size: 0.95,

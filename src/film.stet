@@ -61,6 +61,7 @@ const slide_ticks = 12
 const slide = carousel.speed * F64(slide_ticks) / 2.0
 const ride_ticks = carousel.ticks_per_circuit
 
+const viewpoint = 358.0
 const crossing_ticks = 52
 const greeting_ticks = 16
 
@@ -270,7 +271,14 @@ fn Director.meet(edit self, lap: Int, visit: Visit) {
     @shoot()
   }
 
-  @move_hand(chin, ticks: 7)
+  // Someone with short arms has to step back, or they'd hide what they're looking at.
+  caught = @now.pose
+  for part in parts(7) {
+    @stride(caught.x, min(caught.x, viewpoint), ease(part))
+    @now.pose.hand = caught.hand.toward(chin, ease(part))
+    @shoot()
+  }
+
   @turn(
     if signs.area(visit.seen, @now.ground, @now.angle).centre.x < @now.pose.x { -1.0 } else { 1.0 }
   )

@@ -50,11 +50,11 @@ table remarks(deed: Deed) -> (Str, Str) {
   :unwrap_scarf   => ("Fragility: as labelled.", "I wish they hadn't.")
   :tuck_in        => ("Snugness: off the scale.", "Sleep well, subject.")
   :spread_scarf   => ("Snugness: off the scale.", "Do suitcases dream?")
-  :uncover        => ("Willingness to get up: nil.", "It only wanted five more minutes.")
+  :uncover        => ("Willingness to get up: nil.", "I would have let it sleep.")
   :lend_hat       => ("Jauntiness: 42 degrees.", "It looks like my uncle.")
   :remove_hat     => ("Dent: still there. Pride: less so.", "I like the dent, actually.")
   :open_umbrella  => ("Rain: none. Readiness: total.", "I feel drier just looking at it.")
-  :furl_umbrella  => ("Shelter: none. Hope: some.", "It looks smaller without.")
+  :furl_umbrella  => ("Umbrellas: 0. Hope: some.", "It looks smaller without.")
   :give_flower    => ("Admirers: at least 1.", "I wish I had brought one.")
   :water_flower   => ("Wistfulness: 7 out of 10.", "It was nice while it lasted.")
   :lend_bear      => ("Loneliness: roughly halved.", "They seem to get on.")

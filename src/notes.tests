@@ -12,8 +12,8 @@ test "the spec's story is noted as it happens" {
   visits = Story(0).visits
   film = Film(visits)
   expect List.filled_by(7, lap => for_lap(lap, visits[lap], film).join(" ")) == [
-    "Lap 1: 15.70 s. Tilt: 4°. Pilot: subject set upright.",
-    "Lap 2: 17.85 s. Tilt: 4°. Child: ribbon fixed to handle.",
+    "Lap 1: 15.60 s. Tilt: 4°. Pilot: subject set upright.",
+    "Lap 2: 17.65 s. Tilt: 4°. Child: ribbon fixed to handle.",
     "About 16 s. Tilt: total. A cleaner laid it down to rest.",
     "A nurse mended its strap with the bow. Bravery: high. It did not flinch.",
     "A nun wrapped it in a scarf. Snugness: about three teas.",
