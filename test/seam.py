@@ -1,0 +1,62 @@
+#!/usr/bin/env python3
+"""Plays a file in Chromium, and checks that nothing in view jumps as the loop starts again."""
+import json
+import os
+import re
+import shutil
+import subprocess
+import sys
+
+# Measures each mark that's in view just before the end of the loop, and again just after it.
+MEASURE = """
+const svg = document.querySelector('svg');
+const loop = Math.max(...[...svg.querySelectorAll('animate')].map(a => a.getSimpleDuration()));
+const marks = [...svg.querySelectorAll('path, polyline, use, circle')];
+function opacity(mark) {
+  return mark === svg ? 1 : getComputedStyle(mark).opacity * opacity(mark.parentNode);
+}
+function view(time) {
+  svg.setCurrentTime(time);
+  return marks.map(mark => {
+    const box = mark.getBoundingClientRect();
+    const shown = !mark.closest('defs, clipPath') && box.right > 0 && box.left < 1280;
+    return [shown ? opacity(mark) : 0, box.left, box.top, box.right, box.bottom];
+  });
+}
+function changes(one, other) {
+  return one.filter(([ink, ...box], i) => {
+    const [laterInk, ...laterBox] = other[i];
+    const moved = box.some((edge, side) => Math.abs(edge - laterBox[side]) > 0.5);
+    return Math.abs(ink - laterInk) > 0.02 || (ink > 0 && moved);
+  }).length;
+}
+svg.pauseAnimations();
+const start = view(loop + 0.001);
+document.body.textContent = JSON.stringify({
+  atSeam: changes(view(loop - 0.001), start),
+  sinceFirstTime: changes(view(0.001), start),
+  halfway: changes(view(loop / 2), start),
+});
+"""
+
+if not shutil.which("chromium"):
+    with open(os.environ["SKIP_FILE"], "w") as skip:
+        skip.write("Chromium isn't installed")
+    sys.exit(0)
+
+for seed in [0, 1, 2]:
+    svg = subprocess.check_output([os.environ["PROGRAM"], "--seed", str(seed)], text=True)
+    with open("page.html", "w", encoding="utf-8") as page:
+        page.write("<meta charset='utf-8'><body style='margin:0;width:1280px'>")
+        # The animation's clock only starts once the page has loaded.
+        page.write(f"{svg}<script>onload = () => setTimeout(() => {{{MEASURE}}}, 10)</script>")
+    browser = ["chromium", "--headless", "--no-sandbox", "--user-data-dir=profile"]
+    browser += ["--virtual-time-budget=100", "--dump-dom"]
+    dom = subprocess.check_output(
+        [*browser, "file://" + os.path.abspath("page.html")], text=True, timeout=120
+    )
+    changed = json.loads(re.search(r'\{"atSeam".*?\}', dom)[0])
+    print(seed, changed)
+    assert changed["atSeam"] == 0 and changed["sinceFirstTime"] == 0
+    # This shows that the measure does see things move.
+    assert changed["halfway"] > 100
