@@ -1,21 +1,7 @@
-import ./cast { Role }
-import ./chain
-import ./story
-
-data Showing { visits: List<Visit>, film: Film }
-
-// One of every so many loops, with the roles taking turns so that each gets to do each deed.
-fn showings(one_in: Int, watch: fn(Showing)) {
-  for index, kindnesses in chain.all_loops() {
-    if index % one_in != 0 or not kindnesses.is_loop() { continue }
-    roles = List.filled_by(9, lap => Role.all[(index / one_in + 7 * lap) % Role.all.size])
-    visits = story.cast_visits(kindnesses, roles)
-    watch(Showing { visits, film: Film(visits) })
-  }
-}
+import ./showings { showings }
 
 test "the last frame is the first, and the belt's slats line up too" {
-  showings(10, showing => {
+  showings(showing => {
     frames = showing.film.frames
     expect frames[frames.size - 1] == frames[0]
     expect frames.size % carousel.ticks_per_slat == 0
@@ -23,7 +9,7 @@ test "the last frame is the first, and the belt's slats line up too" {
 }
 
 test "each stranger finds and leaves the picture as the story says" {
-  showings(10, showing => {
+  showings(showing => {
     for lap, visit in showing.visits {
       timing = showing.film.timings[lap]
       for (tick, scene) in [(timing.begins, visit.found), (timing.released, visit.left())] {
@@ -50,7 +36,7 @@ fn Frame.aboard(self, at: Point) -> Point {
 fn Frame.beside(self, at: Point) -> Point { at.minus(@ground.at).times(1.0 / @ground.scale) }
 
 test "nothing moves, turns or unfolds without a hand on it, unless the belt carries it" {
-  showings(10, showing => {
+  showings(showing => {
     frames = showing.film.frames
     sizes = showing.visits.map(visit => costume.of(visit.role).size)
     for tick, now in frames {
@@ -78,7 +64,7 @@ test "nothing moves, turns or unfolds without a hand on it, unless the belt carr
 }
 
 test "nothing jumps, and strangers only change places off the page" {
-  showings(10, showing => {
+  showings(showing => {
     frames = showing.film.frames
     for tick, now in frames {
       before = frames[(tick - 1).floor_mod(frames.size)]
@@ -97,7 +83,13 @@ test "nothing jumps, and strangers only change places off the page" {
 }
 
 test "even the child can reach everything" {
-  showings(10, showing => {
+  showings(showing => {
     for frame in showing.film.frames { expect frame.pose.skeleton().stretch() < 1.05 }
   })
+}
+
+test "the films that are watched here have every deed in them" {
+  var deeds = Set<Deed>()
+  showings(showing => deeds.extend(showing.visits.map(visit => visit.deed)))
+  expect deeds.size == Deed.all.size
 }

@@ -1,16 +1,7 @@
-import ./cast { Role }
-import ./chain
-import ./story
+import ./showings { showings }
 
-// Tries one of every so many loops, with the roles taking turns.
 fn margins(watch: fn(Margin, Film)) {
-  for index, kindnesses in chain.all_loops() {
-    if index % 10 != 5 or not kindnesses.is_loop() { continue }
-    roles = List.filled_by(9, lap => Role.all[(index / 10 + 7 * lap) % Role.all.size])
-    visits = story.cast_visits(kindnesses, roles)
-    film = Film(visits)
-    watch(Margin(visits, film), film)
-  }
+  showings(showing => watch(Margin(showing.visits, showing.film), showing.film))
 }
 
 test "a lap is written up after it has happened, and before the next kindness" {
