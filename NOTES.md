@@ -5,13 +5,27 @@
   happen, and not as a part of every chain.
 - The spec doesn't say where the ribbon comes from, or where it ends up. Here everything that's lent
   to the suitcase comes from a lost-property rack in the picture, and has to go back there.
+- "Every seed finds a different chain of people" can't hold for ever with sixteen people. Two seeds
+  have different chains unless they differ by a multiple of 57,657,600. Different people may happen
+  to do the same kindnesses.
 
 ## What must always hold
 1. The loop has no seam. The last moment is the first, down to the last ribbon.
 2. On every lap one stranger does one kindness, which answers something that the last one left and
    that you can see. The first stranger answers the last.
-3. Nothing happens to the suitcase or its things unless somebody's hand is on them, and nothing
+3. Nothing about the suitcase or its things changes unless somebody's hand is on them, and nothing
    appears from nowhere.
-4. The notes describe only what really happens, and never before it has happened.
+4. The notes describe only what really happens, and aren't written until it has happened.
 5. Each seed has its own chain of people, and the same seed always makes the same file.
 6. The file plays by itself, with no script, no font and no other file.
+
+## Other rules
+- Every story uses the ribbon, and both stands the suitcase up and lays it down. No stranger,
+  kindness or arrangement comes twice, and all the lost property is on the rack at the start.
+- Anyone may do any kindness, but a seed's story is one that's mostly in character for its people.
+- A stranger says their reason aloud, and the thing that they've noticed is ringed in red.
+- The suitcase shivers under the air vent whenever it hasn't got the scarf. The last note is always
+  "Subject seems cold."
+- A lap is timed from when one stranger lets the suitcase go until the next one does. Tilt is
+  measured from upright.
+- The observer rubs the notes out at the end of the loop. A faint trace of them is always there.
