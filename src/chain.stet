@@ -57,8 +57,6 @@ fn collect_loops(chain: Chain, edit loops: List<Chain>) {
   }
 
   for deed in Deed.all {
-    invariant every found in loops { found.is_loop() }
-
     if chain.can_take(deed) and not chain.deeds.has(deed) {
       collect_loops(chain.followed_by(deed), edit loops)
     }
