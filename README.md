@@ -11,8 +11,8 @@ observer keeps notes in the margin, and in an inset the owner reaches toward a g
     tmp/main --seed 0 --words                   # the same story, in words
 
 Seed 0 begins with the pilot, the child, the cleaner and the nurse. A seed is any number from 0 to
-2^64 - 1. A loop lasts a little over two minutes, and its file is about 1 MB. The exit code is 2 for
-a bad option, and 1 if the file can't be saved.
+2^64 - 1. A loop lasts two minutes or so, and its file is about 1 MB. The exit code is 2 for a bad
+option, and 1 if the file can't be saved.
 
 ## What's proved
 For any story that the program returns:

@@ -18,7 +18,7 @@ test "the spec's four kindnesses begin a loop" {
 
 test "there are many loops, and every kindness and every sign is in one" {
   loops = all_loops()
-  expect Set.of(loops.map(chain => chain.deeds)).size > 1500
+  expect Set.of(loops.map(chain => chain.deeds)).size == 1697
 
   deeds = Set.of(loops.flat_map(chain => chain.deeds))
   expect deeds.size == Deed.all.size
