@@ -10,14 +10,16 @@ pub data Visit { role: Role, found: Scene, seen: Sign, reason: Text, deed: Deed 
 
 pub fn Visit.left(self) -> Scene { @found.after(@deed) }
 
-// The next stranger finds just what the last one left. What they notice is in view, and wasn't
-// until the last one came. What they do about it is possible, and doesn't just reverse the last
-// deed.
+// The next stranger finds just what the last one left. What they notice is the mark of the last
+// deed, which is in view and wasn't until then. They give the reason that's on file for what they
+// do about it, which is possible, and doesn't just reverse the last deed.
 spec fn follows(next: Visit, last: Visit) -> Bool {
   next.found == last.left()
+    and next.seen == last.deed.leaves
     and next.found.shows(next.seen)
     and not last.found.shows(next.seen)
-    and reasons.reason(next.seen, next.deed) is not none
+    and reasons.reason(next.seen, next.deed) is some(words)
+    and next.reason == words
     and next.found.allows(next.deed)
     and not next.deed.undoes(last.deed)
 }
