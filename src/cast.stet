@@ -45,17 +45,82 @@ pub table habits(role: Role) -> List<Deed> {
 // and merges none. Of such numbers, it's one that gives neighbouring seeds little in common.
 const scatter = 1_865_625_071
 
+// Reads `digits` from the lowest up. Each digit picks one of the roles that are still waiting.
+spec fn picks(waiting: [Role], digits: Int, count: Int) -> [Role] {
+  claim if 0 <= count <= waiting.size { result.size == count }
+
+  if count <= 0 or waiting.size == 0 { return [] }
+  at = digits.floor_mod(waiting.size)
+  [waiting[at]] + picks(waiting.without(at), digits / waiting.size, count - 1)
+}
+
 // Returns the queue of strangers for a seed. A story uses the first seven or more.
-//
-// The scattered seed is read as digits, each of which picks one of the roles that are left. So two
-// seeds have the same first seven only if they differ by a multiple of 16 * 15 * ... * 10.
 pub fn queue(seed: u64) -> List<Role> {
+  claim result == picks(Role.all, seed * scatter, max_laps)
+
+  // Nobody comes twice.
+  claim result.size == max_laps and result.all_distinct(role => role)
+
   var digits = i128(seed) * scatter, waiting: List<Role> = Role.all, roles = List<Role>()
-  for _ in 0..max_laps {
+  for lap in 0..max_laps {
+    invariant digits >= 0 and roles.size == lap and waiting.size == 16 - lap
+    invariant roles + picks(waiting, digits, max_laps - lap)
+      == picks(Role.all, seed * scatter, max_laps)
+    invariant roles.all_distinct(role => role) and waiting.all_distinct(role => role)
+    invariant every role in roles { not waiting.has(role) }
+
     choices = waiting.size
+    proof distinct_without(waiting, Int(digits % choices), role => role)
     roles.push(waiting.remove(Int(digits % choices)))
     digits /= choices
   }
 
   roles
+}
+
+// Whether two numbers have the same lowest `count` digits, when the lowest has this many choices.
+spec fn digits_agree(one: Int, other: Int, choices: Int, count: Int) -> Bool {
+  if count <= 0 or choices <= 0 { return true }
+  one % choices == other % choices
+    and digits_agree(one / choices, other / choices, choices - 1, count - 1)
+}
+
+proof fn picks_tell_digits(waiting: [Role], one: Int, other: Int, count: Int, shown: Int) {
+  require waiting.all_distinct(role => role), one >= 0, other >= 0
+  require 0 <= shown <= count <= waiting.size
+  require picks(waiting, one, count)[..shown] == picks(waiting, other, count)[..shown]
+
+  claim digits_agree(one, other, waiting.size, shown)
+
+  if shown > 0 {
+    (at, choices) = (one % waiting.size, waiting.size)
+    prove picks(waiting, one, count)[0] == picks(waiting, other, count)[0]
+    prove other % choices == at
+    distinct_without(waiting, at, role => role)
+    picks_tell_digits(waiting.without(at), one / choices, other / choices, count - 1, shown - 1)
+  }
+}
+
+proof fn seven_digits_tell_remainder(one: Int, other: Int) {
+  require one >= 0, other >= 0, digits_agree(one, other, 16, 7)
+  claim one % 57_657_600 == other % 57_657_600 by { unfold digits_agree(one, other, 16, 7) 8 }
+}
+
+// 10,063,631 is the inverse of `scatter`, modulo the number of orders.
+proof fn scatter_is_undone(seed: Int) {
+  require seed >= 0
+  claim (seed * scatter % 57_657_600) * 10_063_631 % 57_657_600 == seed % 57_657_600
+}
+
+// Two seeds have the same first seven strangers only if they differ by a multiple of
+// 16 * 15 * ... * 10.
+pub proof fn queue_tells_seed(one: u64, other: u64) {
+  require queue(one)[..7] == queue(other)[..7]
+
+  claim one % 57_657_600 == other % 57_657_600
+
+  picks_tell_digits(Role.all, one * scatter, other * scatter, max_laps, 7)
+  seven_digits_tell_remainder(one * scatter, other * scatter)
+  scatter_is_undone(one)
+  scatter_is_undone(other)
 }

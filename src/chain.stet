@@ -44,10 +44,13 @@ fn Chain.laps_needed(self) -> Int {
 pub const min_laps = 7
 pub const max_laps = 9
 
+// The limits are written out, so that a change to the constants can't slip through.
+pub spec fn Chain.is_full_loop(self) -> Bool { @is_loop() and 7 <= @deeds.size <= 9 }
+
 // Adds every loop that begins with `chain`, and that has no deed or scene twice.
 fn collect_loops(chain: Chain, edit loops: List<Chain>) {
-  proved require every found in loops { found.is_loop() }
-  claim every found in loops { found.is_loop() }
+  proved require every found in loops { found.is_full_loop() }
+  claim every found in loops { found.is_full_loop() }
 
   laps = chain.deeds.size
   if chain.laps_needed() > max_laps - laps { return }
@@ -65,7 +68,7 @@ fn collect_loops(chain: Chain, edit loops: List<Chain>) {
 
 // Returns every loop that starts with all the lost property on the rack.
 pub fn all_loops() -> List<Chain> {
-  claim every found in result { found.is_loop() }
+  claim every found in result { found.is_full_loop() }
 
   var loops = List<Chain>()
   collect_loops(Chain(Scene { suitcase: :lying }), edit loops)

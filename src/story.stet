@@ -67,6 +67,8 @@ fn appeal(candidate: Chain, roles: [Role], edit rng: Rng) -> F64 {
 pub fn cast_visits(kindnesses: Chain, roles: [Role]) -> List<Visit> {
   proved require kindnesses.is_loop()
   claim goes_round(result)
+  claim result.size == kindnesses.deeds.size
+  claim every lap, visit in result { visit.role == roles[lap] }
 
   laps = kindnesses.deeds.size
   List.filled_by(laps, lap => {
@@ -79,6 +81,12 @@ pub fn cast_visits(kindnesses: Chain, roles: [Role]) -> List<Visit> {
 
 pub fn Story.new(seed: u64) -> Story {
   claim goes_round(result.visits)
+  claim 7 <= result.visits.size <= 9
+  claim result.seed == seed and result.right_city != result.wrong_city
+
+  // The strangers come in the seed's order, and nobody comes twice.
+  claim result.visits.map(visit => visit.role) == cast.queue(seed)[..result.visits.size]
+  claim result.visits.all_distinct(visit => visit.role)
 
   var rng = random.new(seed)
   roles = cast.queue(seed)
@@ -89,6 +97,21 @@ pub fn Story.new(seed: u64) -> Story {
   (one, other) = mixups[rng.below(mixups.size)]
   (right_city, wrong_city) = if rng.chance(0.5) { (one, other) } else { (other, one) }
   Story { seed, right_city, wrong_city, visits: cast_visits(loops[best], roles) }
+}
+
+pub spec fn share_people(one: [Visit], other: [Visit]) -> Bool {
+  one.size == other.size and every lap in 0..one.size { one[lap].role == other[lap].role }
+}
+
+// Each seed has its own chain of people, as far as sixteen people allow.
+pub proof fn seeds_have_different_people(one: u64, other: u64) {
+  require share_people(Story(one).visits, Story(other).visits)
+
+  claim one % 57_657_600 == other % 57_657_600
+
+  (first, second) = (cast.queue(one), cast.queue(other))
+  prove every lap in 0..7 { first[lap] == second[lap] }
+  cast.queue_tells_seed(one, other)
 }
 
 // The story in words, with a line for each lap.
