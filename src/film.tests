@@ -1,6 +1,8 @@
-import ./showings { showings }
+import ./cast { Role }
+import ./showings { Encounter, castings, encounter, showings }
 
 test "the last frame is the first, and the belt's slats line up too" {
+  set_time_limit(300s)
   showings(showing => {
     frames = showing.film.frames
     expect frames[frames.size - 1] == frames[0]
@@ -9,6 +11,7 @@ test "the last frame is the first, and the belt's slats line up too" {
 }
 
 test "each stranger finds and leaves the picture as the story says" {
+  set_time_limit(300s)
   showings(showing => {
     for lap, visit in showing.visits {
       timing = showing.film.timings[lap]
@@ -36,6 +39,7 @@ fn Frame.aboard(self, at: Point) -> Point {
 fn Frame.beside(self, at: Point) -> Point { at.minus(@ground.at).times(1.0 / @ground.scale) }
 
 test "nothing moves, turns or unfolds without a hand on it, unless the belt carries it" {
+  set_time_limit(300s)
   showings(showing => {
     frames = showing.film.frames
     sizes = showing.visits.map(visit => costume.of(visit.role).size)
@@ -49,6 +53,8 @@ test "nothing moves, turns or unfolds without a hand on it, unless the belt carr
       }
 
       for i, prop in now.props {
+        if prop == before.props[i] { continue }
+
         (is_at, was_at) = (prop.placement.at, before.props[i].placement.at)
         is_still = prop.placement == before.props[i].placement
         slip_on_suitcase = now.aboard(is_at).distance(before.aboard(was_at))
@@ -64,6 +70,7 @@ test "nothing moves, turns or unfolds without a hand on it, unless the belt carr
 }
 
 test "nothing jumps, and strangers only change places off the page" {
+  set_time_limit(300s)
   showings(showing => {
     frames = showing.film.frames
     for tick, now in frames {
@@ -83,13 +90,35 @@ test "nothing jumps, and strangers only change places off the page" {
 }
 
 test "even the child can reach everything" {
+  set_time_limit(300s)
   showings(showing => {
     for frame in showing.film.frames { expect frame.pose.skeleton().stretch() < 1.05 }
   })
 }
 
-test "the films that are watched here have every deed in them" {
-  var deeds = Set<Deed>()
-  showings(showing => deeds.extend(showing.visits.map(visit => visit.deed)))
-  expect deeds.size == Deed.all.size
+test "the suitcase shivers on just the laps when it has no scarf, and only under the vent" {
+  set_time_limit(300s)
+  showings(showing => {
+    (frames, timings) = (showing.film.frames, showing.film.timings)
+    for lap, visit in showing.visits {
+      ends = if timings.get(lap + 1) is some(next) { next.begins } else { frames.size }
+      shivering = frames[timings[lap].begins..ends].filter(frame => frame.shiver > 0.0)
+      expect shivering.any(frame => frame.shiver == 1.0) == visit.left().has(:scarf_on_rack)
+      for frame in shivering {
+        expect frame.prop(:scarf).spot == :scarf_on_rack
+        expect frame.ground.at.y < carousel.centre.y and (frame.ground.at.x - 456.0).abs() < 300.0
+      }
+    }
+  })
+}
+
+test "the films that are watched here have every loop, deed, and role in each encounter" {
+  all = castings()
+  expect Set.of(all.map(visits => visits.map(visit => visit.deed))).size == 1697
+
+  had = Set.of(all.flat_map(visits => visits.map(encounter)))
+  expect Set.of(had.map(one => one.deed)).size == Deed.all.size
+  for one in had {
+    expect Role.all.all(role => had.has(Encounter { ..one, role }))
+  }
 }

@@ -1,10 +1,18 @@
+import ./cast { Role }
 import ./showings { showings }
 
+// Each film is written up twice. The second time every stranger has the longest name, so that the
+// notes take as much room and time as they ever can.
 fn margins(watch: fn(Margin, Film)) {
-  showings(showing => watch(Margin(showing.visits, showing.film), showing.film))
+  role = Role.all.max_by(each_role => handwriting.width(each_role.name, 1.0)) else panic("no roles")
+  showings(showing => {
+    watch(Margin(showing.visits, showing.film), showing.film)
+    watch(Margin(showing.visits.map(visit => Visit { ..visit, role }), showing.film), showing.film)
+  })
 }
 
 test "a lap is written up after it has happened, and before the next kindness" {
+  set_time_limit(300s)
   margins((margin, film) => {
     for entry in margin.entries {
       left = film.frames[film.timings[entry.lap].released]
@@ -17,6 +25,7 @@ test "a lap is written up after it has happened, and before the next kindness" {
 }
 
 test "the subject is shivering, with no scarf, when it's said to seem cold" {
+  set_time_limit(300s)
   margins((margin, film) => {
     last = margin.entries[margin.entries.size - 1]
     expect last.content == :words("Subject seems cold.", 1.0)
@@ -26,6 +35,7 @@ test "the subject is shivering, with no scarf, when it's said to seem cold" {
 }
 
 test "every entry fits, is finished before the rubbing out, and is gone by the end of the loop" {
+  set_time_limit(300s)
   margins((margin, _) => {
     var baseline = top - 5.0
     for entry in margin.entries {
@@ -43,6 +53,7 @@ test "every entry fits, is finished before the rubbing out, and is gone by the e
 }
 
 test "the observer's hand is off the page at the seam" {
+  set_time_limit(300s)
   margins((margin, _) => {
     hands = margin.hands()
     expect hands[0].at.x > 1290.0 and hands[hands.size - 1].at.x > 1290.0

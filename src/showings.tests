@@ -1,20 +1,47 @@
-// Films for the tests to watch.
+// Films for the tests to watch. Watching them all takes a while, so such a test sets a time limit.
 import ./cast { Role }
-import ./chain
+import ./chain { Chain }
 import ./film { Film }
+import ./scene { Deed, Sign, Spot }
 import ./story { Visit }
-
-// Filming every loop would take too long for each test.
-const one_in = 10
 
 pub data Showing { visits: List<Visit>, film: Film }
 
-// Films one of every few loops, with the roles taking turns.
-pub fn showings(watch: fn(Showing)) {
-  for index, kindnesses in chain.all_loops() {
-    if index % one_in != 0 or not kindnesses.is_loop() { continue }
-    roles = List.filled_by(9, lap => Role.all[(index / one_in + 7 * lap) % Role.all.size])
-    visits = story.cast_visits(kindnesses, roles)
-    watch(Showing { visits, film: Film(visits) })
+// All that a stranger's movements depend on.
+pub data Encounter { role: Role, posture: Spot, seen: Sign, deed: Deed }
+
+pub fn encounter(visit: Visit) -> Encounter {
+  Encounter { role: visit.role, posture: visit.found.suitcase, seen: visit.seen, deed: visit.deed }
+}
+
+// Casts a loop, and gives each lap to someone who hasn't had its encounter yet, if there is one.
+fn recast(kindnesses: Chain, had: Set<Encounter>, offset: Int) -> List<Visit> {
+  proved require kindnesses.is_loop()
+
+  roles = List.filled_by(9, lap => Role.all[(offset + 7 * lap) % Role.all.size])
+  story.cast_visits(kindnesses, roles).map(visit => {
+    newcomer = Role.all.first_where(role => not had.has(Encounter { ..encounter(visit), role }))
+    Visit { ..visit, role: newcomer else visit.role }
+  })
+}
+
+// Every loop. Some come again with other casts, until every role has had every encounter.
+pub fn castings() -> List<List<Visit>> {
+  var all = List<List<Visit>>(), had = Set<Encounter>()
+  loops = chain.all_loops()
+  for turn in 0..Role.all.size {
+    for index, kindnesses in loops {
+      visits = recast(kindnesses, had, index)
+      if turn == 0 or visits.any(visit => not had.has(encounter(visit))) {
+        had.extend(visits.map(encounter))
+        all.push(visits)
+      }
+    }
   }
+
+  all
+}
+
+pub fn showings(watch: fn(Showing)) {
+  for visits in castings() { watch(Showing { visits, film: Film(visits) }) }
 }
