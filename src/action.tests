@@ -1,6 +1,9 @@
 import ./cast { Role }
+import ./figure
+import ./player { Transform }
 import ./reasons
 import ./scene { Deed, Sign }
+import ./screenings { region, screenings }
 
 test "everything that a stranger might say can be written, in a bubble of one or two lines" {
   var sayings: List<Text> = Role.all.map(role => Text(role.farewell))
@@ -13,4 +16,102 @@ test "everything that a stranger might say can be written, in a bubble of one or
   for words in sayings {
     expect 1 <= bubble(words, 1.0).text().count("aria-label") <= 2
   }
+}
+
+// Whether the file puts a drawing where the film does, as nearly as its rounding allows. `share`
+// is how much of its width and its height it should have.
+fn agrees(played: Transform, filmed: Placement, share: Point = point(1.0, 1.0)) -> Bool {
+  [point(0.0, 0.0), point(50.0, 0.0), point(0.0, 50.0)].all(local => {
+    played.locate(local).distance(filmed.locate(point(local.x * share.x, local.y * share.y))) < 1.2
+  })
+}
+
+test "in the file, the suitcase, its strap and its shivers follow the film at every tick" {
+  set_time_limit(300s)
+  screenings(screening => {
+    player = screening.player
+    (body, strap) = (screening.only(luggage.dent()), screening.only(luggage.strap_end()))
+    shivers = screening.only(luggage.shivers())
+    for tick, frame in screening.film.frames {
+      expect agrees(player.place(body, tick), frame.suitcase())
+      expect player.opacity(body, tick) == 1.0 and player.opacity(strap, tick) == 1.0
+      expect agrees(player.place(shivers, tick), frame.ground)
+      expect (player.opacity(shivers, tick) - frame.shiver).abs() < 0.04
+
+      // The strap hangs loose, except as far as the ribbon holds it.
+      ribbon = frame.prop(:ribbon)
+      held = if ribbon.spot == :ribbon_on_strap { ribbon.unfolded } else { 0.0 }
+      hinge = Placement { at: luggage.strap_pivot, angle: 78.0 - 78.0 * held }
+      expect agrees(player.place(strap, tick), frame.suitcase().carry(hinge))
+    }
+  })
+}
+
+test "in the file, there's one of each thing, which follows the film at every tick" {
+  set_time_limit(300s)
+  screenings(screening => {
+    for thing in Thing.all.filter(one => one != :suitcase) {
+      states = screening.film.frames.map(frame => frame.prop(thing))
+
+      // Each part of the thing, and how much of it there should be at each tick.
+      var parts = List<(Html, List<F64>)>()
+      if thing is not :ribbon | :scarf {
+        parts.push((props.rigid_part(thing), states.map(_ => 1.0)))
+      }
+
+      if props.folded_part(thing) is some(part) {
+        parts.push((part, states.map(state => 1.0 - state.unfolded)))
+      }
+
+      for spot in Spot.all.filter(one => one.thing == thing) {
+        part = props.unfolded_part(spot) else continue
+        if states.any(state => state.spot == spot) {
+          parts.push(
+            (part, states.map(state => if state.spot == spot { state.unfolded } else { 0.0 }))
+          )
+        } else {
+          expect screening.player.copies(part).is_empty()
+        }
+      }
+
+      for (part, shares) in parts {
+        drawn = screening.only(part)
+        for tick, share in shares {
+          is_canopy = thing == :umbrella
+          size = point(share, if is_canopy { 1.0 } else { share })
+          expect agrees(screening.player.place(drawn, tick), states[tick].placement, size)
+          expect screening.player.opacity(drawn, tick) == 1.0
+        }
+      }
+    }
+  })
+}
+
+test "in the file, only the lap's own stranger is in the hall, with their hand where the film has it" {
+  set_time_limit(300s)
+  screenings(screening => {
+    (player, hands) = (screening.player, screening.hands())
+    costumes = screening.story.visits.map(visit => costume.of(visit.role))
+    hats = costumes.map(clothes => player.copies(clothes.hat))
+    for tick, frame in screening.film.frames {
+      in_hall = hands.filter(hand => region(player.place(hand, tick).origin) == :hall)
+      expect in_hall.size <= if frame.pose.x > -100.0 { 2 } else { 0 }
+
+      // An arm that's at rest swings as they walk.
+      if frame.pose.hand.distance(figure.hand_at_rest) < 30.0 and frame.pose.pace != 0.0 {
+        continue
+      }
+
+      if frame.pose.x < 50.0 { continue }
+
+      wanted = film.hand_on_page(frame.pose, costumes[frame.lap].size)
+      expect in_hall.any(hand => {
+        player.place(hand, tick).origin.distance(wanted) < 1.5 and player.opacity(hand, tick) == 1.0
+      })
+
+      expect hats[frame.lap].any(
+        hat => (player.place(hat, tick).origin.x - frame.pose.x).abs() < 120.0
+      )
+    }
+  })
 }

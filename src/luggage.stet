@@ -71,6 +71,10 @@ fn clasps() -> Html {
   ])
 }
 
+pub fn dent() -> Html {
+  line("22,-56 24,-48 31,-44|26,-45 24,-41|33,-44 33,-40", width: 1.0)
+}
+
 // Everything but the loose end of the strap.
 pub fn Luggage.body(self) -> Html {
   Html.join([
@@ -85,7 +89,7 @@ pub fn Luggage.body(self) -> Html {
       @colour,
     ),
     finish(@finish),
-    line("22,-56 24,-48 31,-44|26,-45 24,-41|33,-44 33,-40", width: 1.0),
+    dent(),
     shape("-42,48! -32,52 -29,62! -38,61 z", :brown),
     shape("42,48! 32,52 29,62! 38,61 z", :brown),
     shape("-42,-48! -32,-52 -29,-62! -38,-61 z", :brown),

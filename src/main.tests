@@ -9,6 +9,7 @@ test "a seed makes the same thing each time, whether it's printed or saved" with
     expect printed.exit_code == 0 and printed.stderr == ""
     expect run_command("--seed 7 --out saved") == CommandResult {}
     expect read_file("saved") == printed.stdout
+    expect printed.stdout == page.svg(Story(7))
     expect run_command("--seed 8").stdout != printed.stdout
   })
 }

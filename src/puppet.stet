@@ -31,6 +31,8 @@ fn Puppet.head(self) -> Html {
   placed(face, point(3.0, -27.0), scale: 1.0 / @costume.size.sqrt())
 }
 
+pub fn hand(skin: Colour) -> Html { oval(0.0, 0.0, 9.0, 8.5, skin) }
+
 // A sleeve or a trouser leg is one line drawn twice: wide in pencil, then narrower in colour.
 fn limb(id: Int, poses: [Limb], colour: Colour, width: F64, tip: Html) -> Html {
   joints = track.jointed(poses.map(limb => [limb.root, limb.bend, limb.end]))
@@ -45,7 +47,7 @@ pub fn Puppet.animate(self, poses: [Pose]) -> Html {
   bones = poses.map(pose => pose.skeleton())
   hips = bones.map(bone => bone.hip)
   leans = bones.map(bone => bone.lean)
-  hand = oval(0.0, 0.0, 9.0, 8.5, @skin)
+  palm = hand(@skin)
   shoe = shape("-11,-5! 8,-5 23,3 22,10! -11,10! z", :black)
   coat = shape("-24,8! -25,-56 -20,-98 0,-109 20,-98 26,-56 25,8! z", @costume.coat)
   head =
@@ -57,11 +59,11 @@ pub fn Puppet.animate(self, poses: [Pose]) -> Html {
 
   id = 4 * @number
   body = Html.join([
-    limb(id, bones.map(bone => bone.far_arm), @costume.coat, 14.0, hand),
+    limb(id, bones.map(bone => bone.far_arm), @costume.coat, 14.0, palm),
     limb(id + 1, bones.map(bone => bone.far_leg), @costume.legs, 18.0, shoe),
     limb(id + 2, bones.map(bone => bone.near_leg), @costume.legs, 18.0, shoe),
     track.moved(Html.join([skirt, torso]), hips),
-    limb(id + 3, bones.map(bone => bone.near_arm), @costume.coat, 14.0, hand),
+    limb(id + 3, bones.map(bone => bone.near_arm), @costume.coat, 14.0, palm),
   ])
 
   size = @costume.size

@@ -1,0 +1,254 @@
+// Reads an SVG file, and says where each of its marks is at any tick. It knows just the SVG that
+// the program writes, and panics at anything else, which a browser might show differently.
+import markup
+import ./geometry { Point, point }
+
+// Where a drawing's origin is on the page, and where one step along each of its axes leads.
+pub data Transform {
+  origin: Point = point(0.0, 0.0),
+  across: Point = point(1.0, 0.0),
+  down: Point = point(0.0, 1.0),
+}
+
+fn Transform.step(self, local: Point) -> Point {
+  point(@across.x * local.x + @down.x * local.y, @across.y * local.x + @down.y * local.y)
+}
+
+pub fn Transform.locate(self, local: Point) -> Point { @origin.plus(@step(local)) }
+
+pub fn Transform.angle(self) -> F64 { @across.y.atan2(@across.x).to_degrees() }
+
+fn Transform.of(self, inner: Transform) -> Transform {
+  Transform { origin: @locate(inner.origin), across: @step(inner.across), down: @step(inner.down) }
+}
+
+fn transform(kind: Str, values: [F64]) -> Transform {
+  (first, last) = (values[0], values[values.size - 1])
+  match kind {
+    "translate" if values.size == 2 => Transform { origin: point(first, last) }
+    "scale" => Transform { across: point(first, 0.0), down: point(0.0, last) }
+    "rotate" if values.size == 1 => {
+      (sin, cos) = (first.to_radians().sin(), first.to_radians().cos())
+      Transform { across: point(cos, sin), down: point(-sin, cos) }
+    }
+    else => panic("the player doesn't know this transform")
+  }
+}
+
+fn numbers(text: Str) -> List<F64> {
+  text.words().map(word => word.to_float() else panic("this should be a number"))
+}
+
+fn points(values: [F64]) -> List<Point> {
+  List.filled_by(values.size / 2, i => point(values[2 * i], values[2 * i + 1]))
+}
+
+// Returns points along each stroke of a pencilled path. Other paths have none.
+fn traced(path: Str) -> List<List<Point>> {
+  path.split('M').filter_map(stroke => {
+    (start, curves) = stroke.replace("-", " -").cut('c')
+    steps = points(numbers(try curves))
+    var along = points(numbers(start))
+    for i in 0..steps.size by 3 {
+      from = along[along.size - 1]
+      along.push(
+        from.plus(steps[i].plus(steps[i + 1]).times(0.375)).plus(steps[i + 2].times(0.125))
+      )
+      along.push(from.plus(steps[i + 2]))
+    }
+
+    along
+  })
+}
+
+const known_attributes = Set.of(
+  """
+    xmlns viewBox role id class href aria-label clip-path transform opacity d points cx cy r width
+    height fill stroke stroke-width stroke-dasharray stroke-linecap stroke-linejoin patternUnits
+    patternTransform offset stop-color stop-opacity attributeName type dur repeatCount keyTimes values
+    from to
+    """.words()
+    .map(word => Text(word))
+)
+
+data Tag { name: Text, attributes: Map<Text, Text> }
+
+fn Tag.new(source: Str) -> Tag {
+  (name, rest) = source.cut(' ')
+  var attributes = Map<Text, Text>()
+  parts = (rest else "").split('\'').list()
+  for i in 1..parts.size by 2 {
+    key = parts[i - 1].trim().trim_suffix("=")
+    if not known_attributes.has(key) { panic("the player doesn't know this attribute") }
+    attributes[key] = parts[i].replace("&#39;", "'")
+  }
+
+  Tag { name, attributes }
+}
+
+fn Tag.get(self, key: Str) -> Str {
+  if @attributes.get(key) is some(value) { value } else { "" }
+}
+
+data Animation { kind: Text, ticks: F64, times: List<F64>, values: List<List<F64>> }
+
+fn Animation.new(tag: Tag) -> Animation {
+  Animation {
+    kind: tag.get(if tag.name == "animate" { "attributeName" } else { "type" }),
+    ticks: (20.0 * numbers(tag.get("dur").trim_suffix("s"))[0]).round(),
+    times: numbers(tag.get("keyTimes").replace(";", " ")),
+    values: tag.get("values").split(';').map(numbers),
+  }
+}
+
+fn Animation.at(self, tick: Int) -> List<F64> {
+  now = F64(tick).floor_mod(@ticks) / @ticks
+  next = @times.partition_point(time => time <= now)
+  part = (now - @times[next - 1]) / (@times[next] - @times[next - 1])
+  List.filled_by(@values[next].size, i => {
+    @values[next - 1][i] * (1.0 - part) + @values[next][i] * part
+  })
+}
+
+data Element {
+  tag: Tag,
+  transform: Transform,
+  opacity: F64,
+  children: List<Int> = [],
+  animation: Animation? = none,
+}
+
+fn Element.new(tag: Tag) -> Element {
+  var whole = Transform {}
+  for call in tag.get("transform").split(')') {
+    if call.cut('(') is (kind, some(values)) {
+      whole = whole.of(transform(kind.trim(), numbers(values)))
+    }
+  }
+
+  opacity = tag.get("opacity").to_float() else 1.0
+  Element { tag, transform: whole, opacity }
+}
+
+fn elements(source: Str) -> List<Element> {
+  var all: List<Element> = [Element(Tag("g"))], open: List<Int> = [0]
+  for piece in source.split('<').list()[1..] {
+    inside = piece.cut('>').0
+    if inside.starts_with("/") {
+      _ = open.pop()
+      continue
+    }
+
+    (tag, parent) = (Tag(inside.trim_suffix("/")), open[open.size - 1])
+    if tag.name.starts_with("animate") {
+      if all[parent].animation is not none { panic("the player knows one animation an element") }
+      if tag.get("attributeName") != "stroke-dashoffset" { all[parent].animation = Animation(tag) }
+    } else {
+      all[parent].children.push(all.size)
+      if not inside.ends_with("/") { open.push(all.size) }
+      all.push(Element(tag))
+    }
+  }
+
+  all
+}
+
+// A path, a dot or a limb, as it's painted. One that's used twice makes two marks.
+data Mark { element: Int, ancestry: List<Int>, strokes: List<List<Point>> }
+
+// The marks are in the order that they're painted.
+pub type Player { elements: List<Element>, marks: List<Mark> = [] }
+
+pub fn Player.new(source: Str) -> Player {
+  var player = Player { elements: elements(source) }
+  player.paint(0, [])
+  player
+}
+
+// Finds the element that "#id" or "url(#id)" refers to.
+fn Player.target(self, reference: Str) -> Int {
+  id = reference.trim_prefix("url(").trim_suffix(")").trim_prefix("#")
+  @elements.find_where(element => element.tag.get("id") == id) else panic("nothing has this id")
+}
+
+fn Player.paint(edit self, element: Int, above: [Int]) {
+  (tag, ancestry) = (copy @elements[element].tag, above + [element])
+  match tag.name {
+    "svg" | "g" => for child in copy @elements[element].children { @paint(child, ancestry) }
+    "use" => @paint(@target(tag.get("href")), ancestry)
+    "path" | "circle" | "polyline" =>
+      @marks.push(Mark { element, ancestry, strokes: traced(tag.get("d")) })
+    // The only rectangles are the paper and its grain.
+    "rect" | "title" | "desc" | "defs" | "pattern" | "linearGradient" | "clipPath" => {}
+    else => panic("the player doesn't know this element")
+  }
+}
+
+// A run of marks that make up one drawing.
+pub data Drawn { first: Int, count: Int = 1 }
+
+fn Player.tag(self, mark: Int) -> read Tag { @elements[@marks[mark].element].tag }
+
+// Finds each copy of a drawing, by its strokes and their colours.
+pub fn Player.copies(self, drawing: Html) -> List<Drawn> {
+  wanted = Player(drawing.text())
+  count = wanted.marks.size
+  var found = List<Drawn>()
+  for first in 0..=@marks.size - count {
+    var same = 0
+    while same < count and @tag(first + same) == wanted.tag(same) { same += 1 }
+    if same == count { found.push(Drawn { first, count }) }
+  }
+
+  found
+}
+
+pub fn Player.place(self, drawn: Drawn, tick: Int) -> Transform {
+  var whole = Transform {}
+  for index in @marks[drawn.first].ancestry {
+    element = @elements[index]
+    if element.animation is some(moving) and moving.kind is not "opacity" | "points" {
+      whole = whole.of(transform(moving.kind, moving.at(tick)))
+    } else {
+      whole = whole.of(element.transform)
+    }
+  }
+
+  whole
+}
+
+pub fn Player.opacity(self, drawn: Drawn, tick: Int) -> F64 {
+  var opacity = 1.0
+  for index in @marks[drawn.first].ancestry {
+    element = @elements[index]
+    opacity *= if element.animation is some(fading) and fading.kind == "opacity" {
+      fading.at(tick)[0]
+    } else {
+      element.opacity
+    }
+  }
+
+  opacity
+}
+
+test "the player moves, turns, scales and fades a drawing as a browser would" {
+  dash: Html = "<path d='M0 0c1 0 2 0 3 0' stroke='red'/>"
+  player = Player("""
+    <defs><g id='dash'>{dash.text()}</g></defs>
+    <g transform='translate(10 20) rotate(90)' opacity='.5'><g transform='scale(9)'>
+    <animateTransform type='scale' dur='1s' keyTimes='0;0.5;1' values='1 1;3 1;1 1'/>
+    <g><animate attributeName='opacity' dur='1s' keyTimes='0;1' values='1;0'/><use href='#dash'/></g>
+    </g></g><path d='M0 0c1 0 2 0 3 0' stroke='blue'/>
+    """)
+
+  [drawn] = player.copies(dash) else panic("there's one red dash")
+  for (tick, y, opacity) in [
+    (0, 23.0, 0.5),
+    (5, 26.0, 0.375),
+    (10, 29.0, 0.25),
+    (25, 26.0, 0.375),
+  ] {
+    expect player.place(drawn, tick).locate(point(3.0, 0.0)).distance(point(10.0, y)) < 0.001
+    expect player.opacity(drawn, tick) == opacity
+  }
+}
