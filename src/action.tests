@@ -1,9 +1,9 @@
 import ./cast { Role }
 import ./figure
-import ./player { Transform }
+import ./player { Drawn, Transform }
 import ./reasons
 import ./scene { Deed, Sign }
-import ./screenings { region, screenings }
+import ./screenings { Screening, region, screenings }
 
 test "everything that a stranger might say can be written, in a bubble of one or two lines" {
   var sayings: List<Text> = Role.all.map(role => Text(role.farewell))
@@ -112,6 +112,50 @@ test "in the file, only the lap's own stranger is in the hall, with their hand w
       expect hats[frame.lap].any(
         hat => (player.place(hat, tick).origin.x - frame.pose.x).abs() < 120.0
       )
+    }
+  })
+}
+
+// The lines that are in speech bubbles. Nobody is speaking as the suitcase is let go.
+fn Screening.speech(self) -> List<(Drawn, Text)> {
+  quiet = @film.timings[0].released - 1
+  @player.marks_with("aria-label").filter(((mark, words)) => {
+    words != "brr"
+      and @player.opacity(mark, quiet) < 0.05
+      and region(@player.outline(mark, quiet)[0]) != :margin
+  })
+}
+
+test "each stranger gives their reason before they act, and says farewell afterward" {
+  set_time_limit(300s)
+  screenings(screening => {
+    (player, speech) = (screening.player, screening.speech())
+    (visits, frames) = (screening.story.visits, screening.film.frames)
+    heard = List.filled_by(frames.size, tick => {
+      speech.filter(((mark, _)) => player.opacity(mark, tick) > 0.5).map(said => said.1).join(" ")
+    })
+
+    // The loop begins and ends in the middle of the first reason.
+    var sayings = heard.filter(words => words != "")
+    sayings.dedup()
+    expect sayings
+      == visits.flat_map(visit => [visit.reason, Text(visit.role.farewell)]) + [visits[0].reason]
+
+    for lap, visit in visits {
+      timing = screening.film.timings[lap]
+      expect heard[timing.begins..timing.released - 9].all(words => words == visit.reason)
+      expect heard[timing.released + 10] == visit.role.farewell
+
+      // Nothing hides the reason or the stranger's name, and both are where they stand.
+      name = "{lap + 1}. a {visit.role.name}"
+      captions = player.marks_with("aria-label").filter(((_, words)) => words == name)
+      lines = speech.filter(((mark, _)) => player.opacity(mark, timing.begins) > 0.5)
+      expect captions.size == 1
+      for (mark, _) in captions + lines {
+        expect player.share_seen(mark, timing.begins) == 1.0
+        start = player.outline(mark, timing.begins)[0]
+        expect (start.x - frames[timing.begins].pose.x).abs() < 90.0
+      }
     }
   })
 }

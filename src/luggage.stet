@@ -62,7 +62,7 @@ fn finish(style: Finish) -> Html {
 }
 
 // The clasps slope, and look like a pair of sad eyes.
-fn clasps() -> Html {
+pub fn clasps() -> Html {
   Html.join([
     shape("-25,-41! -10,-46! -9,-32! -24,-31! z", :white),
     shape("21,-41! 6,-46! 5,-32! 20,-31! z", :white),
@@ -75,14 +75,29 @@ pub fn dent() -> Html {
   line("22,-56 24,-48 31,-44|26,-45 24,-41|33,-44 33,-40", width: 1.0)
 }
 
-// Everything but the loose end of the strap.
-pub fn Luggage.body(self) -> Html {
+// The paint has worn off its top.
+pub fn worn_handle() -> Html {
   Html.join([
     shape(
       "-17,-61! -17,-74 -11,-79 9,-79 15,-74 15,-61! 9,-61! 9,-72! -11,-72! -11,-61! z",
       :brown,
     ),
     shade("-8,-78! 6,-78! 6,-73! -8,-73! z", :paper),
+  ])
+}
+
+pub fn fragile_label() -> Html {
+  Html.join([
+    box(-33.0, -20.0, 66.0, 16.0, :white),
+    write("FRAGILE", point(-29.0, -7.5), 0.53, :red),
+    line("27,-7 27,-17|24,-13 27,-17! 30,-13", :red),
+  ])
+}
+
+// Everything but the loose end of the strap.
+pub fn Luggage.body(self) -> Html {
+  Html.join([
+    worn_handle(),
     oval(-31.0, 62.0, 5.5, 5.5, :black),
     shape(
       "-42,-55 -36,-62 22,-62! 29,-58! 29,-51! 36,-49! 42,-42! 42,55 36,62 -36,62 -42,55 z",
@@ -94,9 +109,7 @@ pub fn Luggage.body(self) -> Html {
     shape("42,48! 32,52 29,62! 38,61 z", :brown),
     shape("-42,-48! -32,-52 -29,-62! -38,-61 z", :brown),
     clasps(),
-    box(-33.0, -20.0, 66.0, 16.0, :white),
-    write("FRAGILE", point(-29.0, -7.5), 0.53, :red),
-    line("27,-7 27,-17|24,-13 27,-17! 30,-13", :red),
+    fragile_label(),
     shape("-8,38! 36,38! 36,54! -8,54! -14,46! z", :white),
     write_centred(@address.upper_ascii(), point(13.0, 50.0), 0.45),
     box(-43.0, 14.0, 23.0, 12.0, :brown),

@@ -231,6 +231,137 @@ pub fn Player.opacity(self, drawn: Drawn, tick: Int) -> F64 {
   opacity
 }
 
+// Points along a drawing's lines on the page, about a pixel apart.
+pub fn Player.outline(self, drawn: Drawn, tick: Int) -> List<Point> {
+  var all = List<Point>()
+  for mark in drawn.first..drawn.first + drawn.count {
+    for stroke in @strokes(mark, tick) {
+      for i in 1..stroke.size {
+        steps = stroke[i].distance(stroke[i - 1]).round().to_int() else panic("a line is finite")
+        for step in 0..steps {
+          all.push(stroke[i - 1].toward(stroke[i], F64(step) / F64(steps)))
+        }
+      }
+    }
+  }
+
+  all
+}
+
+// A limb's one stroke is its joints.
+fn Player.strokes(self, mark: Int, tick: Int) -> List<List<Point>> {
+  place = @place(Drawn { first: mark }, tick)
+  if @elements[@marks[mark].element].animation is some(limb) {
+    return [points(limb.at(tick)).map(joint => place.locate(joint))]
+  }
+
+  @marks[mark].strokes.map(stroke => stroke.map(at => place.locate(at)))
+}
+
+// A mark's attribute, or else that of the nearest element around it that has one.
+fn Player.inherited(self, mark: Int, key: Str) -> Str {
+  index = @marks[mark].ancestry.last_where(one => @elements[one].tag.attributes.has(key))
+  if index is some(found) { @elements[found].tag.get(key) } else { "" }
+}
+
+pub data Bounds { low: Point, high: Point }
+
+pub fn bounds(all: [Point]) -> Bounds {
+  var low = all[0], high = all[0]
+  for at in all {
+    low = point(min(low.x, at.x), min(low.y, at.y))
+    high = point(max(high.x, at.x), max(high.y, at.y))
+  }
+
+  Bounds { low, high }
+}
+
+pub fn Bounds.centre(self) -> Point { @low.toward(@high, 0.5) }
+
+// Whether they overlap, or would with the width of the widest limb.
+fn Bounds.comes_near(self, other: Bounds) -> Bool {
+  gap_across = max(@low.x - other.high.x, other.low.x - @high.x)
+  max(gap_across, max(@low.y - other.high.y, other.low.y - @high.y)) < 20.0
+}
+
+fn is_inside(at: Point, corners: [Point]) -> Bool {
+  var crossings = 0
+  for i, from in corners {
+    to = corners[(i + 1) % corners.size]
+    if (from.y > at.y) == (to.y > at.y) { continue }
+    if at.x < from.x + (to.x - from.x) * (at.y - from.y) / (to.y - from.y) { crossings += 1 }
+  }
+
+  crossings % 2 == 1
+}
+
+fn is_along(at: Point, joints: [Point], reach: F64) -> Bool {
+  for i in 1..joints.size {
+    (span, offset) = (joints[i].minus(joints[i - 1]), at.minus(joints[i - 1]))
+    part = (offset.x * span.x + offset.y * span.y) / (span.x * span.x + span.y * span.y)
+    if offset.distance(span.times(part.clamp(0.0, 1.0))) < reach { return true }
+  }
+
+  false
+}
+
+// The points of a drawing that can be seen: they aren't faint, clipped away, off the page, or
+// behind a limb or a coloured area that's painted later.
+fn Player.visible(self, drawn: Drawn, tick: Int) -> List<Point> {
+  if @opacity(drawn, tick) < 0.9 { return [] }
+
+  var left = @outline(drawn, tick)
+  if left.is_empty() { return [] }
+
+  whole = bounds(left)
+  for index in @marks[drawn.first].ancestry {
+    clip = @elements[index].tag.attributes.get("clip-path") else continue
+    window = @elements[@elements[@target(clip)].children[0]]
+    if window.animation is some(moving) {
+      corners = points(moving.at(tick))
+      left.retain(at => is_inside(at, corners))
+    } else {
+      size = points(numbers("{window.tag.get("width")} {window.tag.get("height")}"))[0]
+      left.retain(at => 0.0 <= at.x <= size.x and 0.0 <= at.y <= size.y)
+    }
+  }
+
+  for mark in drawn.first + drawn.count..@marks.size {
+    if left.is_empty() { break }
+    (later, is_limb) = (Drawn { first: mark }, @tag(mark).name == "polyline")
+    if not (is_limb or @tag(mark).get("fill") != "") or @opacity(later, tick) < 0.5 { continue }
+
+    for stroke in @strokes(mark, tick) {
+      if not whole.comes_near(bounds(stroke)) { continue }
+
+      if is_limb {
+        width = numbers(@inherited(mark, "stroke-width"))[0] * @place(later, tick).down.length()
+        left.retain(at => not is_along(at, stroke, width / 2.0))
+      } else {
+        left.retain(at => not is_inside(at, stroke))
+      }
+    }
+  }
+
+  left
+}
+
+// How much of a drawing can be seen, from 0 to 1.
+pub fn Player.share_seen(self, drawn: Drawn, tick: Int) -> F64 {
+  seen = @visible(drawn, tick).size
+  if seen == 0 { 0.0 } else { F64(seen) / F64(@outline(drawn, tick).size) }
+}
+
+// The marks that have this attribute, with its value.
+pub fn Player.marks_with(self, key: Str) -> List<(Drawn, Text)> {
+  var found = List<(Drawn, Text)>()
+  for first in 0..@marks.size {
+    if @tag(first).attributes.get(key) is some(value) { found.push((Drawn { first }, value)) }
+  }
+
+  found
+}
+
 test "the player moves, turns, scales and fades a drawing as a browser would" {
   dash: Html = "<path d='M0 0c1 0 2 0 3 0' stroke='red'/>"
   player = Player("""
@@ -250,5 +381,23 @@ test "the player moves, turns, scales and fades a drawing as a browser would" {
   ] {
     expect player.place(drawn, tick).locate(point(3.0, 0.0)).distance(point(10.0, y)) < 0.001
     expect player.opacity(drawn, tick) == opacity
+  }
+}
+
+test "the player sees just what's in front, and isn't clipped away" {
+  dash: Html = "<path d='M0 5c10 0 30 0 40 0' stroke='red'/>"
+  block = "<path d='M-1 0c0 0 0 0 10.5 0 0 0 0 0 0 9 0 0 0 0-10.5 0' fill='blue'/>"
+  limb = "<animate attributeName='points' dur='1s' keyTimes='0;1' values='20 0 20 9;20 0 20 9'/>"
+  clip = "<clipPath id='left'><rect width='19.5' height='9'/></clipPath>"
+  for (source, share) in [
+    ("{block}{dash.text()}", 1.0),
+    ("{dash.text()}{block}", 0.75),
+    ("{dash.text()}<g opacity='.1'>{block}</g>", 1.0),
+    ("{dash.text()}<g stroke-width='5'><polyline>{limb}</polyline></g>", 0.875),
+    ("{clip}<g clip-path='url(#left)'>{dash.text()}</g>", 0.5),
+    ("<g opacity='.1'>{dash.text()}</g>", 0.0),
+  ] {
+    player = Player(source)
+    expect player.share_seen(player.copies(dash)[0], 0) == share
   }
 }

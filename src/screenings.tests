@@ -1,15 +1,17 @@
 // Whole files for the tests to play, each with the story and the film that it should show.
 import markup
+import random
 import ./cast { Role }
 import ./film { Film }
 import ./geometry { Point }
+import ./luggage { Luggage }
 import ./page
 import ./pencil { Colour }
 import ./player { Drawn, Player }
 import ./puppet
 import ./scene { Deed, Sign, Spot }
 import ./showings
-import ./story { Story }
+import ./story { Story, Visit }
 
 pub data Screening { story: Story, film: Film, player: Player }
 
@@ -17,23 +19,34 @@ pub fn Screening.new(story: Story) -> Screening {
   Screening { story, film: Film(story.visits), player: Player(page.svg(story)) }
 }
 
+// Plays a few files, in which every feature of any visit to any loop comes up.
+pub fn screenings_of<K: Key + Copy>(features: fn(Visit) -> List<K>, watch: fn(Screening)) {
+  (castings, places) = (showings.castings(), [Story(0), Story(1), Story(2)])
+  offered = castings.map(visits => Set.of(visits.flat_map(features)))
+
+  // Those with the most that's new come first, so that fewer are needed.
+  var had = Set<K>()
+  for wanted in reverse 1..=12 {
+    for index, visits in castings {
+      if offered[index].count(feature => not had.has(feature)) < wanted { continue }
+      had.add_all(offered[index])
+      watch(Screening(Story { ..places[index % places.size], seed: u64(index), visits }))
+    }
+  }
+}
+
 type Feature = doing(Spot, Deed) | noticing(Spot, Sign) | acting(Role)
 
-// Two seeds' own stories, and then enough others to have every role, and every deed and sign in
+fn features(visit: Visit) -> List<Feature> {
+  posture = visit.found.suitcase
+  [:doing(posture, visit.deed), :noticing(posture, visit.seen), :acting(visit.role)]
+}
+
+// Some seeds' own stories, and then enough others to have every role, and every deed and sign in
 // each of the suitcase's postures.
 pub fn screenings(watch: fn(Screening)) {
-  for seed in [0, u64.max_value()] { watch(Screening(Story(seed))) }
-
-  var had = Set<Feature>()
-  for index, visits in showings.castings() {
-    before = had.size
-    for visit in visits {
-      posture = visit.found.suitcase
-      had.extend([:doing(posture, visit.deed), :noticing(posture, visit.seen), :acting(visit.role)])
-    }
-
-    if had.size > before { watch(Screening(Story { ..Story(u64(index)), visits })) }
-  }
+  for seed in [0, 1, 2, u64.max_value()] { watch(Screening(Story(seed))) }
+  screenings_of(features, watch)
 }
 
 pub type Region = wings | hall | inset | margin
@@ -65,4 +78,10 @@ pub fn Screening.only(self, drawing: Html) -> Drawn {
 pub fn Screening.hands(self) -> List<Drawn> {
   skins: List<Colour> = [:peach, :tan, :brown]
   skins.flat_map(skin => @player.copies(puppet.hand(skin)))
+}
+
+// How the suitcase looks, which is the first thing that the page chooses.
+pub fn Screening.look(self) -> Luggage {
+  var rng = random.stream(@story.seed, 1)
+  Luggage(@story.right_city, edit rng)
 }

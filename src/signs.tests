@@ -1,0 +1,76 @@
+import markup
+import ./cast { Role }
+import ./film { Timing }
+import ./luggage
+import ./pencil { Colour }
+import ./player { Drawn, bounds }
+import ./scene { Scene }
+import ./screenings { Screening, screenings_of }
+import ./story { Visit }
+
+fn unfolded(spot: Spot) -> Html { props.unfolded_part(spot) else panic("this spot unfolds") }
+
+// The drawing that a stranger who notices a sign is looking at.
+fn Screening.evidence(self, sign: Sign) -> Drawn {
+  @only(match sign {
+    :upright | :lying => @look().body()
+    :bow => unfolded(:ribbon_on_handle)
+    :worn_handle => luggage.worn_handle()
+    :mended_strap => unfolded(:ribbon_on_strap)
+    :torn_strap => luggage.strap_end()
+    :scarf => unfolded(:scarf_wrapped)
+    :blanket => unfolded(:scarf_spread)
+    :fragile_label => luggage.fragile_label()
+    :hat => props.rigid_part(:hat)
+    :dent => luggage.dent()
+    :umbrella => unfolded(:umbrella_open)
+    :furled_umbrella => props.folded_part(:umbrella) else panic("an umbrella folds")
+    :flower | :flower_in_jar => props.rigid_part(:flower)
+    :bear | :bear_on_shelf => props.rigid_part(:bear)
+    :glasses => props.rigid_part(:glasses)
+    :sad_clasps => luggage.clasps()
+  })
+}
+
+type Sight = among(Scene, Sign) | past(Role, Spot, Sign)
+
+// What could be in the way of a sign is the other things, or the stranger.
+fn sights(visit: Visit) -> List<Sight> {
+  [:among(visit.found, visit.seen), :past(visit.role, visit.found.suitcase, visit.seen)]
+}
+
+test "what a stranger notices is in view, and is what the red ring is round" {
+  set_time_limit(600s)
+  screenings_of(sights, screening => {
+    player = screening.player
+    red = player.marks_with("stroke").filter(mark => mark.1 == Colour.red.hex).map(mark => mark.0)
+    for lap, visit in screening.story.visits {
+      Timing { begins, released } = screening.film.timings[lap]
+      evidence = screening.evidence(visit.seen)
+      expect player.share_seen(evidence, begins) > 0.5
+
+      passing =
+        red.filter(mark => player.opacity(mark, begins) - player.opacity(mark, released) > 0.05)
+      expect passing.size == 2
+      (ring, gaze) = (passing[0], player.outline(passing[1], begins))
+      expect player.opacity(ring, begins + 20) == 1.0
+
+      // The top of the ring round a raised umbrella goes behind the speech bubble.
+      is_tall = visit.seen == :umbrella and visit.found.has(:upright)
+      expect player.share_seen(ring, begins) > if is_tall { 0.75 } else { 0.99 }
+
+      // Most of the sign is inside the ring, and the ring isn't much larger.
+      round = bounds(player.outline(ring, begins))
+      radius = (round.high.x - round.low.x) / 2.0
+      distances = player.outline(evidence, begins).map(at => at.distance(round.centre()))
+      expect 4 * distances.count(distance => distance < radius) > 3 * distances.size
+      expect distances.any(distance => distance > radius / 2.0)
+
+      // The stranger faces it, and the dotted line leads there from their face.
+      pose = screening.film.frames[begins].pose
+      expect pose.facing * (round.centre().x - pose.x) > 0.0
+      expect 0.0 < pose.facing * (gaze[0].x - pose.x) < 50.0
+      expect (gaze[gaze.size - 1].distance(round.centre()) - radius).abs() < 8.0
+    }
+  })
+}
