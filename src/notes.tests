@@ -1,5 +1,7 @@
 import ./carousel
 import ./handwriting
+import ./scene { Sign, Spot }
+import ./showings { showings }
 import ./story { Story }
 
 test "the notes go through every manner, from exact to fond" {
@@ -24,14 +26,9 @@ test "the spec's story is noted as it happens" {
 
 test "a lap's time is how long the suitcase takes to get back to where it was let go" {
   film = Film(Story(u64(each(0..5))).visits)
-  start = film.frames[film.timings[0].released - 1].ground
 
   // It's at the same place as it's let go, and never otherwise.
-  var passings = List<Int>()
-  for tick, frame in film.frames {
-    if frame.ground == start { passings.push(tick) }
-  }
-
+  passings = passing_ticks(film)
   expect passings.size == film.timings.size
   for lap, tick in passings {
     earlier = if lap == 0 {
@@ -51,4 +48,136 @@ test "every remark can be written" {
       expect handwriting.width(words, 1.0) > 0.0
     }
   }
+}
+
+fn mentions(words: Str, phrases: Str) -> Bool {
+  lowered = words.lower_ascii()
+  phrases.split('|').any(phrase => lowered.contains(phrase))
+}
+
+// What a reader would take a report to mean: that something went from one spot to another. This
+// goes by the English alone.
+fn meaning(report: Str) -> (Spot, Spot)? {
+  is_taken = mentions(report, " off|untied|remov|withdrawn| away| back|returned|in water")
+  is_reused = mentions(report, "with the bow|moved to|made the scarf|reused")
+  (rack, worn) = if mentions(report, "ribbon|bow") {
+    if is_reused and mentions(report, "strap") { return (:ribbon_on_handle, :ribbon_on_strap) }
+    (
+      Spot.ribbon_on_rack,
+      if mentions(report, "strap") { Spot.ribbon_on_strap } else { Spot.ribbon_on_handle },
+    )
+  } else if mentions(report, "scarf|blanket") {
+    if is_reused and mentions(report, "blanket") { return (:scarf_wrapped, :scarf_spread) }
+    (
+      Spot.scarf_on_rack,
+      if mentions(report, "blanket|tucked") { Spot.scarf_spread } else { Spot.scarf_wrapped },
+    )
+  } else if mentions(report, "hat") {
+    (Spot.hat_on_rack, Spot.hat_worn)
+  } else if mentions(report, "umbrella") {
+    (Spot.umbrella_on_rack, Spot.umbrella_open)
+  } else if mentions(report, "flower") {
+    (Spot.flower_on_rack, Spot.flower_worn)
+  } else if mentions(report, "bear") {
+    (Spot.bear_on_rack, Spot.bear_riding)
+  } else if mentions(report, "glasses") {
+    (Spot.glasses_on_rack, Spot.glasses_worn)
+  } else if mentions(report, "upright") {
+    return (:lying, :upright)
+  } else if mentions(report, "laid") {
+    return (:upright, :lying)
+  } else {
+    return none
+  }
+
+  if is_taken { (worn, rack) } else { (rack, worn) }
+}
+
+test "the words for a deed say what was moved, from where and to where" {
+  deed = each(Deed.all)
+  expect meaning(story.telling(deed)) == (deed.from, deed.to)
+  expect meaning(clinical(deed)) == (deed.from, deed.to)
+}
+
+// Words that would make a reader think that a sign had just been left.
+table suggesting(sign: Sign) -> Str {
+  :upright         => "dignity|trying so hard"
+  :lying           => "tiredness|quietly"
+  :bow             => "prettiness|red is"
+  :worn_handle     => "festivity: down|miss the bow"
+  :mended_strap    => "flinch|hurt|thought of that"
+  :torn_strap      => "only just|poor strap"
+  :scarf           => "teas|yellow"
+  :blanket         => "off the scale|sleep well|dream"
+  :fragile_label   => "as labelled|get up: nil|let it sleep|hadn't"
+  :hat             => "jauntiness|uncle"
+  :dent            => "dent"
+  :umbrella        => "readiness|drier"
+  :furled_umbrella => "umbrellas: 0|smaller without"
+  :flower          => "admirers|brought one"
+  :flower_in_jar   => "wistfulness|while it lasted"
+  :bear            => "halved|get on"
+  :bear_on_shelf   => "doubled|goodbye"
+  :glasses         => "mystery|know it anywhere"
+  :sad_clasps      => "eye contact|looked at me"
+}
+
+test "a remark is about what has just happened, and nothing else" {
+  deed = each(Deed.all)
+  for remark in [remarks(deed).0, remarks(deed).1] {
+    suggested = Sign.all.filter(sign => mentions(remark, suggesting(sign)))
+    expect suggested == [deed.leaves]
+  }
+}
+
+// The ticks at which the suitcase is where it's let go.
+fn passing_ticks(film: Film) -> List<Int> {
+  start = film.frames[film.timings[0].released - 1].ground
+  List.filled_by(film.frames.size, tick => tick).filter(tick => film.frames[tick].ground == start)
+}
+
+// The number that's written just before a unit.
+fn figure_before(note: Str, unit: Str) -> F64? {
+  (before, some(_)) = note.cut_text(unit) else return none
+  (try before.words().last()).to_float()
+}
+
+test "every note in every loop is true of its lap" {
+  set_time_limit(300s)
+  showings(showing => {
+    (visits, film) = (showing.visits, showing.film)
+    passed = passing_ticks(film)
+    expect passed.size == visits.size
+    for lap, visit in visits {
+      sentences = for_lap(lap, visit, film)
+      note = sentences.join(" ")
+
+      // It says who came, and what they did.
+      [event] = sentences.filter(sentence => mentions(sentence, visit.role.name)) else {
+        panic("one sentence should name the stranger")
+      }
+
+      expect meaning(event) == (visit.deed.from, visit.deed.to)
+      for sign in Sign.all {
+        if mentions(note, suggesting(sign)) { expect sign == visit.deed.leaves }
+      }
+
+      // The early notes are measurements, which are as true as they're exact.
+      seconds = F64(
+        (passed[lap] - passed[(lap - 1).floor_mod(visits.size)]).floor_mod(film.frames.size)
+      ) / 20.0
+      is_lying = visit.left().has(:lying)
+      if note.starts_with("Lap") {
+        expect note.starts_with("Lap {lap + 1}: ") and figure_before(note, " s.") == seconds
+        expect figure_before(note, "°") == if is_lying { 90.0 } else { 4.0 }
+      } else if sentences[0] != event {
+        expect figure_before(note, " s") == seconds.round()
+        expect mentions(sentences[0], "tilt: total|flat out") == is_lying
+        expect mentions(sentences[0], "tilt: slight|nearly straight") == not is_lying
+      }
+
+      expect mentions(note, "as it began") == (visit.left() == visits[0].found)
+      expect mentions(note, "cold") == (lap == visits.size - 1)
+    }
+  })
 }

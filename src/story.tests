@@ -15,3 +15,14 @@ test "seeds differ in what's done as well as in who does it, and it's mostly in 
   expect chains.size >= 36
   expect 2 * in_character > laps
 }
+
+test "the story in words has each lap's stranger, deed and reason, in order" {
+  story = Story(u64(each(0..5)))
+  lines = story.summary().lines().map(line => Text(line))
+  expect lines.size == story.visits.size + 2
+  expect lines[0] == "A suitcase for {story.right_city} goes round and round in {story.wrong_city}."
+  for lap, visit in story.visits {
+    expect lines[lap + 1].starts_with("{lap + 1}. A {visit.role.name} {telling(visit.deed)}:")
+    expect lines[lap + 1].ends_with("\"{visit.reason}\"")
+  }
+}
