@@ -1,0 +1,86 @@
+import ./notes
+import ./player { Drawn }
+import ./scene { Spot }
+import ./screenings { Screening, region, screenings }
+
+// The lines of the notes, from the top down. The headings, and the trace of the rubbed-out notes,
+// are the same from tick to tick, and so aren't among them.
+fn Screening.note_lines(self) -> List<(Drawn, Text)> {
+  lines = @player.marks_with("aria-label").filter(((mark, _)) => {
+    start = @player.place(mark, 0).origin
+    start == point(0.0, 0.0) and @player.opacity(mark, 0) < 0.05
+  })
+
+  lines.sorted_by(((mark, _)) => @player.outline(mark, 0)[0].y)
+}
+
+// Whether more than `share` of a drawing is in view at some time between a lap's kindness and the
+// next one's. At other times the observer's hand may be over it.
+fn Screening.is_seen_after(self, lap: Int, drawn: Drawn, share: F64) -> Bool {
+  ends = if @film.timings.get(lap + 1) is some(next) { next.begins } else { @film.frames.size }
+  for tick in reverse @film.timings[lap].released..ends {
+    if @player.share_seen(drawn, tick) > share { return true }
+  }
+
+  false
+}
+
+test "in the file, the margin has the notes for the laps that have happened, and no others" {
+  set_time_limit(300s)
+  screenings(screening => {
+    (player, lines) = (screening.player, screening.note_lines())
+    var expected = List<Text>(), written = 0
+    for lap, visit in screening.story.visits {
+      for (mark, _) in lines[written..] {
+        for tick in 0..screening.film.timings[lap].released {
+          expect player.opacity(mark, tick) < 0.05
+        }
+      }
+
+      legible = lines.filter(((mark, _)) => screening.is_seen_after(lap, mark, 0.99))
+      expected += notes.for_lap(lap, visit, screening.film)
+      expect legible.map(line => line.1).join(" ") == expected.join(" ")
+      written = legible.size
+    }
+
+    expect written == lines.size
+  })
+}
+
+// The copies of a drawing in the sketch that's made on a lap.
+fn Screening.sketched(self, drawing: Html, lap: Int) -> List<Drawn> {
+  (before, after) = (@film.timings[lap].released - 1, @film.timings[lap].released + 8)
+  @copies(drawing, :margin).filter(drawn => {
+    @player.opacity(drawn, before) < 0.05 and @player.opacity(drawn, after) > 0.95
+  })
+}
+
+test "in the file, each lap's sketch shows the suitcase as the stranger left it" {
+  set_time_limit(300s)
+  screenings(screening => {
+    player = screening.player
+    for lap, visit in screening.story.visits {
+      (scene, tick) = (visit.left(), screening.film.timings[lap].released)
+      [body] = screening.sketched(luggage.dent(), lap) else panic("a lap has one sketch")
+      [strap] = screening.sketched(luggage.strap_end(), lap) else panic("a suitcase has one strap")
+      suitcase = player.place(body, tick)
+      expect suitcase.angle().round() == if scene.has(:lying) { -90.0 } else { 4.0 }
+      droop = (player.place(strap, tick).angle() - suitcase.angle()).round()
+      expect (droop == 0.0) == scene.has(:ribbon_on_strap)
+
+      // What has been lent is in view, and just where it is on the suitcase in the hall.
+      frame = screening.film.frames[tick]
+      for spot in Spot.all.filter(one => one.is_lent) {
+        found = screening.sketched(props.unfolded_part(spot) else props.rigid_part(spot.thing), lap)
+        expect found.size == if scene.has(spot) { 1 } else { 0 }
+        for drawn in found {
+          real = frame.suitcase()
+          offset = frame.prop(spot.thing).placement.at.minus(real.at)
+          wanted = suitcase.locate(offset.turned(-real.angle).times(1.0 / real.scale))
+          expect player.place(drawn, tick).origin.distance(wanted) < 0.2
+          expect screening.is_seen_after(lap, drawn, 0.5)
+        }
+      }
+    }
+  })
+}
