@@ -1,0 +1,50 @@
+import ./luggage
+import ./player { bounds }
+import ./screenings { Region, Screening, region, screenings }
+
+// What can be read in a part of the page as the loop begins.
+fn Screening.legible(self, within: Region) -> List<Text> {
+  @player.marks_with("aria-label").filter_map(((mark, words)) => {
+    is_there = region(@player.outline(mark, 0)[0]) == within
+    if is_there and @player.share_seen(mark, 0) > 0.9 { words } else { none }
+  })
+}
+
+test "the suitcase is in the wrong city, and its label and its owner are of the right one" {
+  story = Story(u64(each(0..12)))
+  screening = Screening(story)
+  (right, wrong) = (story.right_city, story.wrong_city)
+
+  hall = screening.legible(:hall)
+  expect hall.has("no. {story.seed}")
+  expect hall.join(" ").contains("Welcome to {wrong.upper_ascii()} ")
+  expect screening.legible(:inset) == ["Meanwhile, in {right}", "the owner"]
+  expect screening.legible(:margin).has("Label says {right}. This is {wrong}.")
+
+  // The only place in the hall that names the right city is the suitcase.
+  player = screening.player
+  [(label, _)] = player.marks_with("aria-label").filter(((mark, words)) => {
+    words == right.upper_ascii() and region(player.outline(mark, 0)[0]) == :hall
+  }) else panic("the suitcase has one label")
+
+  expect player.place(label, 0) == player.place(screening.only(luggage.dent()), 0)
+  expect player.share_seen(label, 0) == 1.0
+}
+
+test "in the file, nothing in view jumps or fades as the loop starts again" {
+  set_time_limit(300s)
+  screenings(screening => {
+    (player, last) = (screening.player, screening.film.frames.size - 1)
+    for (mark, _) in player.marks_with("d") + player.marks_with("points") {
+      expect (player.opacity(mark, last) - player.opacity(mark, 0)).abs() < 0.04
+      (before, after) = (player.outline(mark, last), player.outline(mark, 0))
+      if after.is_empty() or player.opacity(mark, 0) < 0.04 { continue }
+
+      // The hall is still, and the owner's belt moves on by a tick.
+      (from, to) = (bounds(before), bounds(after))
+      if to.low.x > F64(width) { continue }
+      limit = if region(player.place(mark, 0).origin) == :inset { 4.0 } else { 1.0 }
+      expect from.low.distance(to.low) < limit and from.high.distance(to.high) < limit
+    }
+  })
+}
