@@ -42,6 +42,12 @@ fn keys(samples: [Sample], tolerance: F64) -> List<Key> {
   claim result.size >= 2 and result[0].tick == 0 and result[result.size - 1].tick == samples.size
   claim identical(result[result.size - 1].sample, result[0].sample)
 
+  // Time only goes forward, and each key has the value of its own tick.
+  claim every i in 1..result.size { result[i - 1].tick < result[i].tick }
+  claim every key in result[..result.size - 1] {
+    0 <= key.tick < samples.size and identical(key.sample, samples[key.tick])
+  }
+
   var kept: List<Key> = [Key { tick: 0, sample: samples[0] }]
   var tick = straight_until(samples, 0, tolerance)
   while tick < samples.size {
