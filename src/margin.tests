@@ -1,5 +1,6 @@
+import ./geometry { mix }
 import ./notes
-import ./player { Drawn }
+import ./player { Drawn, bounds }
 import ./scene { Spot }
 import ./screenings { Screening, region, screenings }
 
@@ -80,6 +81,33 @@ test "in the file, each lap's sketch shows the suitcase as the stranger left it"
           expect player.place(drawn, tick).origin.distance(wanted) < 0.2
           expect screening.is_seen_after(lap, drawn, 0.5)
         }
+      }
+    }
+  })
+}
+
+test "in the file, a note appears only under the pencil, and fades only under the rubber" {
+  set_time_limit(300s)
+  screenings(screening => {
+    (player, lines) = (screening.player, screening.note_lines())
+    [pencil] = player.copies(stub()) else panic("the observer has one pencil")
+    entries = Margin(screening.story.visits, screening.film).entries
+      .filter(item => item.content is :words(_, _))
+    expect entries.size == lines.size
+
+    for i, (mark, _) in lines {
+      (item, writing) = (entries[i], bounds(player.outline(mark, 0)))
+      expect player.share_seen(mark, item.begins) < 0.05
+      for tick in item.begins..=item.ends {
+        tip = player.place(pencil, tick).locate(point(-60.0, 0.0))
+        expect (tip.x - mix(writing.low.x, writing.high.x, item.written(tick))).abs() < 10.0
+        expect (tip.y - writing.centre().y).abs() < 15.0
+      }
+
+      for tick in item.ends..screening.film.frames.size {
+        if player.opacity(mark, tick) - player.opacity(mark, tick + 1) < 0.04 { continue }
+        rubber = player.place(pencil, tick).locate(point(61.0, 0.0))
+        expect (rubber.y - writing.centre().y).abs() < 30.0
       }
     }
   })
