@@ -145,9 +145,13 @@ pub fn wrap(text: Str, size: F64, room: F64) -> List<Text> {
   lines
 }
 
-test "every letter and digit can be written" {
+test "every letter and digit can be written, and no two are written alike" {
+  var outlines = Set<Text>()
   for character in "abcdefghijklmnopqrstuvwxyzABCDEFGHIJKLMNOPQRSTUVWXYZ0123456789.,:!?'-°".chars {
     expect letter_strokes(character).all(stroke => stroke.knots.size >= 2)
+    outline = letter(character) else panic("it has strokes")
+    expect not outlines.has(outline)
+    outlines.add(outline)
   }
 }
 

@@ -48,3 +48,25 @@ test "in the file, nothing in view jumps or fades as the loop starts again" {
     }
   })
 }
+
+test "the lost property starts on a rack, and the suitcase rides a carousel past a vent" {
+  screening = Screening(Story(u64(each(0..3))))
+  player = screening.player
+  expect screening.legible(:hall).has("LOST PROPERTY") and screening.legible(:hall).has("air con.")
+
+  rack = player.outline(screening.only(hall.rack()), 0)
+  for thing in props.all {
+    drawn = screening.only(props.folded_part(thing) else props.rigid_part(thing))
+    expect player.share_seen(drawn, 0) > 0.9
+
+    // The umbrella hangs by its handle, and not by the part that folds.
+    resting = if thing == :umbrella { screening.only(props.rigid_part(thing)) } else { drawn }
+    expect player.outline(resting, 0).any(at => rack.any(wood => wood.distance(at) < 2.0))
+  }
+
+  belt = bounds(player.outline(screening.only(carousel.running()), 0))
+  for frame in screening.film.frames {
+    at = frame.ground.at
+    expect belt.low.x < at.x < belt.high.x and belt.low.y < at.y < belt.high.y
+  }
+}
