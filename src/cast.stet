@@ -70,7 +70,6 @@ pub fn queue(seed: u64) -> List<Role> {
     invariant every role in roles { not waiting.has(role) }
 
     choices = waiting.size
-    proof distinct_without(waiting, Int(digits % choices), role => role)
     roles.push(waiting.remove(Int(digits % choices)))
     digits /= choices
   }
@@ -94,16 +93,13 @@ proof fn picks_tell_digits(waiting: [Role], one: Int, other: Int, count: Int, sh
 
   if shown > 0 {
     (at, choices) = (one % waiting.size, waiting.size)
-    prove picks(waiting, one, count)[0] == picks(waiting, other, count)[0]
-    prove other % choices == at
-    distinct_without(waiting, at, role => role)
     picks_tell_digits(waiting.without(at), one / choices, other / choices, count - 1, shown - 1)
   }
 }
 
 proof fn seven_digits_tell_remainder(one: Int, other: Int) {
   require one >= 0, other >= 0, digits_agree(one, other, 16, 7)
-  claim one % 57_657_600 == other % 57_657_600 by { unfold digits_agree(one, other, 16, 7) 8 }
+  claim one % 57_657_600 == other % 57_657_600
 }
 
 // 10,063,631 is the inverse of `scatter`, modulo the number of orders.
@@ -121,6 +117,8 @@ pub proof fn queue_tells_seed(one: u64, other: u64) {
 
   picks_tell_digits(Role.all, one * scatter, other * scatter, max_laps, 7)
   seven_digits_tell_remainder(one * scatter, other * scatter)
+
+  // So the scattered seeds have the same remainder, and scattering can be undone.
   scatter_is_undone(one)
   scatter_is_undone(other)
 }

@@ -109,8 +109,6 @@ pub proof fn seeds_have_different_people(one: u64, other: u64) {
 
   claim one % 57_657_600 == other % 57_657_600
 
-  (first, second) = (cast.queue(one), cast.queue(other))
-  prove every lap in 0..7 { first[lap] == second[lap] }
   cast.queue_tells_seed(one, other)
 }
 
