@@ -6,6 +6,7 @@ test "every loop has the ribbon, tips the suitcase, and never repeats itself" {
     expect 7 <= laps <= 9
     expect chain.deeds.has(:stand_up) and chain.deeds.has(:lay_down)
     expect chain.deeds.any(deed => deed.to.thing == :ribbon)
+    expect Thing.all.all(thing => not chain.scenes[0].spot(thing).is_lent)
     expect Set.of(chain.deeds).size == laps
     expect Set.of(chain.scenes).size == laps
   }
