@@ -20,23 +20,44 @@ For any story that the program returns:
   of all left them. So everything ends up back where it began, down to the ribbon.
 - Each kindness moves one thing, from where it really is, and nothing else. Nobody simply reverses
   the kindness before, or tips the suitcase while the umbrella or the blanket is on it.
-- What each stranger notices is in view, and wasn't until the last one came, and there's a reason
-  on file for answering it as they do. "In view" is by the story's own rules (`Scene.shows`).
+- What each stranger notices is the mark of the last kindness, which is in view and wasn't before.
+  "In view" is by the story's own rules (`Scene.shows`). Their reason is the one that's on file for
+  answering that mark as they do.
+- It has seven to nine laps, no stranger comes twice, and its two cities differ.
+- Another seed's story has a different chain of people, unless the two seeds differ by a multiple
+  of 57,657,600.
 
-It's also proved that the keys chosen for an animation span the whole loop, and end with the value
-that they began with.
+The keys chosen for an animation are proved to span the whole loop, to go forward in time, to have
+the values of their own ticks, and to end with the value that they began with.
+
+The proofs stop there. They say nothing of the film, the picture, the notes, or what the words of a
+reason mean.
 
 ## What's only tested
-- That there's a story for a seed, and that seeds have different chains of people.
-- That the film follows the story: its last frame is its first, nothing jumps, and nothing moves
-  without a hand on it, apart from the belt's carrying and the suitcase's shivering. These tests
-  watch one in ten of the 1,697 possible loops.
-- That a lap's notes come after it, that its time is true, and that the subject is shivering when
-  it's said to seem cold.
-- That the file is well formed, refers to nothing outside itself, and has no seam in Chromium. No
-  other browser has been tried.
+- **The story.** There is one for each seed that was tried. In all 1,697 possible loops the lost
+  property starts on the rack, the ribbon is used, and no kindness or arrangement comes twice.
+- **The film,** in every loop, and with every stranger in every kind of encounter, though not with
+  every cast. It follows the story, its last frame is its first, nothing jumps, and nothing moves
+  without a hand on it, apart from the belt's carrying and the suitcase's shivering.
+- **The notes,** in the same films. They come after their lap, name its stranger and its deed, and
+  give its true time and tilt. The subject is shivering when it's said to seem cold.
+- **The wording,** by its key words. Each report and remark is about the deed that was done. Each
+  reason points to what was seen, and names no other lost property but what's about to be moved.
+- **The written file,** which the tests play back with a small SVG player of their own. They use a
+  sample of stories that has every stranger, deed and sign.
+  - At every tick, the suitcase, each thing and the stranger's hand are where the film has them.
+  - The bubble holds the reason until the kindness is done, and then the farewell.
+  - The ring is round what's noticed, and more than half of that is in view. This is tried in every
+    arrangement in which it can be noticed, and past every stranger.
+  - The margin has the notes of just the laps that have happened, each with a sketch of what was
+    left, and the pencil writes them.
+  - The hall names the wrong city, and the label and the inset the right one. The owner reaches for
+    the gap. Nothing jumps at the seam.
+- **The built program's files,** for a few seeds. They're well formed, refer to nothing outside
+  themselves, and have no seam in Chromium. No other browser has been tried.
 
-The drawings, and whether the words suit what's done, were only checked by eye.
+That a drawing looks like what it's meant to be, and that a reason is a good one for its deed, were
+only checked by eye.
 
 ## Where things are
 All of these are in src/.
@@ -44,3 +65,5 @@ All of these are in src/.
 - The timing: `film` acts the story out in ticks, and `notes` and `observer` write it up.
 - The picture: `page` puts together `hall`, `carousel`, `action`, `margin` and `inset`, which draw
   with `pencil` and `handwriting`, and animate with `track`.
+- Helpers for the tests: `showings.tests` films every loop, `screenings.tests` writes whole files,
+  and `player.tests` plays them.
