@@ -45,7 +45,8 @@ reason mean.
   reason points to what was seen, and names no other lost property but what's about to be moved.
 - **The written file,** which the tests play back with a small SVG player of their own. They use a
   sample of stories that has every stranger, deed and sign.
-  - At every tick, the suitcase, each thing and the stranger's hand are where the film has them.
+  - At every tick the suitcase and each thing are where the film has them. So is the stranger's
+    hand, whenever it's at work.
   - The bubble holds the reason until the kindness is done, and then the farewell.
   - The ring is round what's noticed, and more than half of that is in view. This is tried in every
     arrangement in which it can be noticed, and past every stranger.
