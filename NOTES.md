@@ -7,7 +7,9 @@
   to the suitcase comes from a lost-property rack in the picture, and has to go back there.
 - "Every seed finds a different chain of people" can't hold for ever with sixteen people. Two seeds
   have different chains unless they differ by a multiple of 57,657,600. Different people may happen
-  to do the same kindnesses.
+  to do the same kindnesses. Seeds 0 and 115315200 have the same people and the same kindnesses.
+  Should seeds from 57,657,600 up be refused? That would make the sentence true, but would rule out
+  a timestamp or a hash as a seed.
 
 ## What must always hold
 1. The loop has no seam. The last moment is the first, down to the last ribbon.
@@ -22,7 +24,7 @@
 ## Other rules
 - Every story uses the ribbon, and both stands the suitcase up and lays it down. No stranger,
   kindness or arrangement comes twice, and all the lost property is on the rack at the start.
-- Anyone may do any kindness, but a seed's story is one that's mostly in character for its people.
+- Anyone may do any kindness, but a seed prefers a story that's in character for its people.
 - A stranger says their reason aloud, and the thing that they've noticed is ringed in red.
 - The suitcase shivers under the air vent whenever it hasn't got the scarf. The last note is always
   "Subject seems cold."
