@@ -6,7 +6,7 @@ import ./pencil { Colour }
 import ./player { Drawn, bounds }
 import ./scene { Scene }
 import ./screenings { Screening, screenings_of }
-import ./story { Visit }
+import ./story { Story, Visit }
 
 fn unfolded(spot: Spot) -> Html { props.unfolded_part(spot) else panic("this spot unfolds") }
 
@@ -73,4 +73,11 @@ test "what a stranger notices is in view, and is what the red ring is round" {
       expect (gaze[gaze.size - 1].distance(round.centre()) - radius).abs() < 8.0
     }
   })
+}
+
+test "the bear doesn't hide the torn strap of a suitcase that's lying down" {
+  screening = Screening(Story(195))
+  (visit, tick) = (screening.story.visits[3], screening.film.timings[3].begins)
+  expect visit.seen == :torn_strap and visit.found.has(:bear_riding) and visit.found.has(:lying)
+  expect screening.player.share_seen(screening.evidence(visit.seen), tick) == 1.0
 }
