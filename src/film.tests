@@ -35,9 +35,6 @@ fn Frame.aboard(self, at: Point) -> Point {
   at.minus(suitcase.at).turned(-suitcase.angle).times(1.0 / suitcase.scale)
 }
 
-// The same, as seen from the ground that it stands on.
-fn Frame.beside(self, at: Point) -> Point { at.minus(@ground.at).times(1.0 / @ground.scale) }
-
 test "nothing moves, turns or unfolds without a hand on it, unless the belt carries it" {
   set_time_limit(300s)
   showings(showing => {
@@ -53,15 +50,16 @@ test "nothing moves, turns or unfolds without a hand on it, unless the belt carr
       }
 
       for i, prop in now.props {
-        if prop == before.props[i] { continue }
-
         (is_at, was_at) = (prop.placement.at, before.props[i].placement.at)
-        is_still = prop.placement == before.props[i].placement
-        slip_on_suitcase = now.aboard(is_at).distance(before.aboard(was_at))
-        slip_on_belt = now.beside(is_at).distance(before.beside(was_at))
-        is_carried = prop.spot.is_lent and min(slip_on_suitcase, slip_on_belt) < 0.001
 
-        if prop.unfolded != before.props[i].unfolded or not (is_still or is_carried) {
+        // What's lent goes on and off the belt with the suitcase, so it has to be fixed to it.
+        stays_put = if prop.spot.is_lent {
+          now.aboard(is_at).distance(before.aboard(was_at)) < 0.001
+        } else {
+          prop.placement == before.props[i].placement
+        }
+
+        if prop.unfolded != before.props[i].unfolded or not stays_put {
           expect hand.distance(is_at) < 10.0
         }
       }

@@ -47,7 +47,10 @@ test "what a stranger notices is in view, and is what the red ring is round" {
     for lap, visit in screening.story.visits {
       Timing { begins, released } = screening.film.timings[lap]
       evidence = screening.evidence(visit.seen)
-      expect player.share_seen(evidence, begins) > 0.5
+
+      // The suitcase's posture is plain even when much of it is under what it wears.
+      is_posture = visit.seen is :upright | :lying
+      expect player.share_seen(evidence, begins) > if is_posture { 0.5 } else { 0.75 }
 
       passing =
         red.filter(mark => player.opacity(mark, begins) - player.opacity(mark, released) > 0.05)
