@@ -38,7 +38,7 @@ pub fn anchor(spot: Spot, ground: Placement, angle: F64) -> Placement {
     :flower_on_rack => on_rack(202.0, 540.0, 4.0)
     :flower_worn => suitcase.carry(at(37.0, 16.0, 24.0))
     :bear_on_rack => on_rack(86.0, 519.0)
-    :bear_riding => ground.carry(at(58.0, -22.0, -6.0))
+    :bear_riding => suitcase.carry(at(54.0, 34.0, -6.0))
     :glasses_on_rack => on_rack(121.0, 600.0, 90.0)
     :glasses_worn => suitcase.carry(at(-2.0, -39.0))
   }
