@@ -32,6 +32,14 @@ fn Screening.evidence(self, sign: Sign) -> Drawn {
   })
 }
 
+// The red marks that are there only while a stranger is looking.
+fn Screening.pointers(self, timing: Timing) -> List<Drawn> {
+  red = @player.marks_with("stroke").filter(mark => mark.1 == Colour.red.hex).map(mark => mark.0)
+  red.filter(mark => {
+    @player.opacity(mark, timing.begins) - @player.opacity(mark, timing.released) > 0.05
+  })
+}
+
 type Sight = among(Scene, Sign) | past(Role, Spot, Sign)
 
 // What could be in the way of a sign is the other things, or the stranger.
@@ -43,17 +51,15 @@ test "what a stranger notices is in view, and is what the red ring is round" {
   set_time_limit(600s)
   screenings_of(sights, screening => {
     player = screening.player
-    red = player.marks_with("stroke").filter(mark => mark.1 == Colour.red.hex).map(mark => mark.0)
     for lap, visit in screening.story.visits {
-      Timing { begins, released } = screening.film.timings[lap]
+      begins = screening.film.timings[lap].begins
       evidence = screening.evidence(visit.seen)
 
       // The suitcase's posture is plain even when much of it is under what it wears.
       is_posture = visit.seen is :upright | :lying
       expect player.share_seen(evidence, begins) > if is_posture { 0.5 } else { 0.75 }
 
-      passing =
-        red.filter(mark => player.opacity(mark, begins) - player.opacity(mark, released) > 0.05)
+      passing = screening.pointers(screening.film.timings[lap])
       expect passing.size == 2
       (ring, gaze) = (passing[0], player.outline(passing[1], begins))
       expect player.opacity(ring, begins + 20) == 1.0
@@ -83,4 +89,11 @@ test "the bear doesn't hide the torn strap of a suitcase that's lying down" {
   (visit, tick) = (screening.story.visits[3], screening.film.timings[3].begins)
   expect visit.seen == :torn_strap and visit.found.has(:bear_riding) and visit.found.has(:lying)
   expect screening.player.share_seen(screening.evidence(visit.seen), tick) == 1.0
+}
+
+test "the speech bubble doesn't hide the ring round a raised umbrella" {
+  screening = Screening(Story(25))
+  (player, visit, timing) = (screening.player, screening.story.visits[2], screening.film.timings[2])
+  expect visit.seen == :umbrella and visit.found.has(:upright)
+  expect player.share_seen(screening.pointers(timing)[0], timing.begins) == 1.0
 }
