@@ -63,10 +63,7 @@ test "what a stranger notices is in view, and is what the red ring is round" {
       expect passing.size == 2
       (ring, gaze) = (passing[0], player.outline(passing[1], begins))
       expect player.opacity(ring, begins + 20) == 1.0
-
-      // The top of the ring round a raised umbrella goes behind the speech bubble.
-      is_tall = visit.seen == :umbrella and visit.found.has(:upright)
-      expect player.share_seen(ring, begins) > if is_tall { 0.75 } else { 0.99 }
+      expect player.share_seen(ring, begins) > 0.99
 
       // Most of the sign is inside the ring, and the ring isn't much larger.
       round = bounds(player.outline(ring, begins))
