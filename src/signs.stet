@@ -15,7 +15,7 @@ table whereabouts(sign: Sign) -> (Spot, Point, F64) {
   :blanket                 => (:upright, point(0.0, 22.0), 76.0)
   :hat                     => (:hat_worn, point(0.0, -7.0), 44.0)
   :dent                    => (:hat_worn, point(-1.0, 0.0), 27.0)
-  :umbrella                => (:umbrella_open, point(0.0, -62.0), 84.0)
+  :umbrella                => (:umbrella_open, point(0.0, -44.0), 84.0)
   :furled_umbrella         => (:umbrella_on_rack, point(0.0, -50.0), 62.0)
   :flower                  => (:flower_worn, point(0.0, -34.0), 34.0)
   :flower_in_jar           => (:flower_on_rack, point(0.0, -22.0), 50.0)
