@@ -112,3 +112,10 @@ test "in the file, a note appears only under the pencil, and fades only under th
     }
   })
 }
+
+test "a first sketch with an umbrella doesn't cover the heading" {
+  screening = Screening(Story(31))
+  expect screening.story.visits[0].deed == :open_umbrella
+  heading = screening.player.marks_with("aria-label").filter(mark => mark.1.starts_with("One dent"))
+  expect screening.player.share_seen(heading[0].0, screening.film.timings[1].begins) == 1.0
+}
