@@ -1,8 +1,12 @@
+import random
+import ./film { Film }
 import ./geometry { mix }
 import ./notes
-import ./player { Drawn, bounds }
+import ./player { Bounds, Drawn, Player, bounds }
 import ./scene { Spot }
 import ./screenings { Screening, region, screenings }
+import ./showings { castings }
+import ./story { Visit }
 
 // The lines of the notes, from the top down. The headings, and the trace of the rubbed-out notes,
 // are the same from tick to tick, and so aren't among them.
@@ -118,4 +122,41 @@ test "a first sketch with an umbrella doesn't cover the heading" {
   expect screening.story.visits[0].deed == :open_umbrella
   heading = screening.player.marks_with("aria-label").filter(mark => mark.1.starts_with("One dent"))
   expect screening.player.share_seen(heading[0].0, screening.film.timings[1].begins) == 1.0
+}
+
+// How far an entry's drawing reaches from its start.
+fn extent(id: Int, margin: Margin, story: Story) -> Bounds {
+  var rng = random.new(0)
+  body = Luggage(story.right_city, edit rng).body()
+  drawing: Html = "<defs><g id='sketched'>{body}</g></defs>{entry(id, margin, story)}"
+  player = Player(drawing.text())
+  outline = player.marks_with("d").flat_map(mark => player.outline(mark.0, 0))
+  bounds(outline.map(at => at.minus(margin.entries[id].start)))
+}
+
+test "in every loop, each sketch is clear of the heading, the notes and the other sketches" {
+  set_time_limit(300s)
+  (places, heading_baseline) = (Story(0), 116.0)
+  var extents = Map<Scene, Bounds>()
+  for visits in castings() {
+    film = Film(visits)
+
+    // The longest name leaves the least room between the notes.
+    for named in [visits, visits.map(visit => Visit { ..visit, role: :grandmother })] {
+      margin = Margin(named, film)
+      var taken_to = heading_baseline
+      for id, item in margin.entries {
+        if item.content is not :sketch { continue }
+
+        reach = extents.get_or_insert_by(visits[item.lap].left(), () => {
+          extent(id, margin, Story { ..places, visits })
+        })
+
+        (low, high) = (item.start.plus(reach.low), item.start.plus(reach.high))
+        expect observer.sketch_left < low.x and high.x < observer.text_left
+        expect low.y > taken_to
+        taken_to = high.y
+      }
+    }
+  }
 }
