@@ -36,8 +36,10 @@ fn entry(id: Int, margin: Margin, story: Story) -> Html {
   drawing = match item.content {
     :words(text, size) => write(text, item.start, size)
     :sketch => {
-      small =
-        placed(sketch(story.visits[item.lap].left()), item.start.plus(point(36.0, 6.0)), scale: 0.3)
+      // An umbrella nearly doubles the height, so that sketch has to be smaller to fit.
+      scene = story.visits[item.lap].left()
+      scale = if scene.has(:umbrella_open) { 0.22 } else { 0.3 }
+      small = placed(sketch(scene), item.start.plus(point(36.0, 6.0)), scale: scale)
       "<g stroke-width='2.4'>{small}</g>"
     }
   }
