@@ -54,7 +54,8 @@ test "the lost property starts on a rack, and the suitcase rides a carousel past
   player = screening.player
   expect screening.legible(:hall).has("LOST PROPERTY") and screening.legible(:hall).has("air con.")
 
-  rack = player.outline(screening.only(hall.rack()), 0)
+  // Only the shelf and the hooks below it can hold anything.
+  rack = player.outline(screening.only(hall.rack()), 0).filter(at => 550.0 < at.y < 577.0)
   for thing in props.all {
     drawn = screening.only(props.folded_part(thing) else props.rigid_part(thing))
     expect player.share_seen(drawn, 0) > 0.9
