@@ -38,9 +38,11 @@ reason mean.
   property starts on the rack, the ribbon is used, and no kindness or arrangement comes twice.
 - **The film,** in every loop, and with every stranger in every kind of encounter, though not with
   every cast. It follows the story, its last frame is its first, nothing jumps, and nothing moves
-  without a hand on it, apart from the belt's carrying and the suitcase's shivering.
+  without a hand on it, apart from the belt's carrying and the suitcase's shivering. What's lent is
+  fixed to the suitcase.
 - **The notes,** in the same films. They come after their lap, name its stranger and its deed, and
-  give its true time and tilt. The subject is shivering when it's said to seem cold.
+  give its true time and tilt. The subject is shivering when it's said to seem cold. No sketch
+  runs into the heading, the notes or another sketch.
 - **The wording,** by its key words. Each report and remark is about the deed that was done. Each
   reason points to what was seen, and names no other lost property but what's about to be moved.
 - **The written file,** which the tests play back with a small SVG player of their own. They use a
@@ -48,8 +50,9 @@ reason mean.
   - At every tick the suitcase and each thing are where the film has them. So is the stranger's
     hand, whenever it's at work.
   - The bubble holds the reason until the kindness is done, and then the farewell.
-  - The ring is round what's noticed, and more than half of that is in view. This is tried in every
-    arrangement in which it can be noticed, and past every stranger.
+  - The ring is in view, and round what's noticed. More than three quarters of that is in view, or
+    half if it's the whole suitcase. This is tried in every arrangement in which it can be noticed,
+    and past every stranger.
   - The margin has the notes of just the laps that have happened, each with a sketch of what was
     left, and the pencil writes them.
   - The hall names the wrong city, and the label and the inset the right one. The owner reaches for
