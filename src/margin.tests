@@ -2,11 +2,15 @@ import random
 import ./film { Film }
 import ./geometry { mix }
 import ./notes
+import ./observer { Entry }
 import ./player { Bounds, Drawn, Player, bounds }
 import ./scene { Spot }
 import ./screenings { Screening, region, screenings }
 import ./showings { castings }
 import ./story { Visit }
+
+// The line that "One dent. One wheel missing." is written on.
+const heading_baseline = 116.0
 
 // The lines of the notes, from the top down. The headings, and the trace of the rubbed-out notes,
 // are the same from tick to tick, and so aren't among them.
@@ -50,6 +54,42 @@ test "in the file, the margin has the notes for the laps that have happened, and
 
     expect written == lines.size
   })
+}
+
+// Every mark in the margin below the heading, whether or not it can be seen, with its middle. The
+// observer's hand is off the page as the loop begins, and so isn't among them.
+fn Screening.jottings(self) -> List<(Drawn, Point)> {
+  @player.all_marks().filter_map(mark => {
+    outline = @player.outline(mark, 0)
+    at = if outline.is_empty() { @player.place(mark, 0).origin } else { bounds(outline).centre() }
+    if region(at) == :margin and at.x < 1280.0 and at.y > heading_baseline {
+      (mark, at)
+    } else {
+      none
+    }
+  })
+}
+
+// The line or the sketch that has this place on the page.
+fn Margin.entry_at(self, at: Point) -> read Entry {
+  @entries.first_where(item => {
+    (item.content is :sketch) == (at.x < observer.text_left) and at.y < item.start.y + 10.0
+  }) else panic("nothing is drawn below the last entry")
+}
+
+test "seed 0's margin is blank at first, has one lap at 10 s and all at 113 s, and is blank again" {
+  screening = Screening(Story(0))
+  margin = Margin(screening.story.visits, screening.film)
+  jottings = screening.jottings()
+  expect Set.of(jottings.map(((_, at)) => margin.entry_at(at).lap)).size == 7
+
+  // The rubber reaches the bottom at 117.4 s.
+  for (tenths, laps) in [(0, 0), (10, 0), (100, 1), (1130, 7), (1175, 0)] {
+    for (mark, at) in jottings {
+      opacity = screening.player.opacity(mark, tenths * track.ticks_per_second / 10)
+      expect opacity == if margin.entry_at(at).lap < laps { 1.0 } else { 0.0 }
+    }
+  }
 }
 
 // The copies of a drawing in the sketch that's made on a lap.
@@ -136,7 +176,7 @@ fn extent(id: Int, margin: Margin, story: Story) -> Bounds {
 
 test "in every loop, each sketch is clear of the heading, the notes and the other sketches" {
   set_time_limit(300s)
-  (places, heading_baseline) = (Story(0), 116.0)
+  places = Story(0)
   var extents = Map<Scene, Bounds>()
   for visits in castings() {
     film = Film(visits)

@@ -352,6 +352,10 @@ pub fn Player.share_seen(self, drawn: Drawn, tick: Int) -> F64 {
   if seen == 0 { 0.0 } else { F64(seen) / F64(@outline(drawn, tick).size) }
 }
 
+pub fn Player.all_marks(self) -> List<Drawn> {
+  List.filled_by(@marks.size, first => Drawn { first })
+}
+
 // The marks that have this attribute, with its value.
 pub fn Player.marks_with(self, key: Str) -> List<(Drawn, Text)> {
   var found = List<(Drawn, Text)>()
