@@ -92,6 +92,27 @@ test "seed 0's margin is blank at first, has one lap at 10 s and all at 113 s, a
   }
 }
 
+test "in the file, there's no trace of a note or a sketch before the pencil or after the rubber" {
+  set_time_limit(300s)
+  screenings(screening => {
+    (player, margin) = (screening.player, Margin(screening.story.visits, screening.film))
+    hands = margin.hands()
+    for (mark, at) in screening.jottings() {
+      item = margin.entry_at(at)
+      expect item.begins >= screening.film.timings[item.lap].released
+
+      // The rubber has passed once it's clear of the letters' tails.
+      passed = hands.find_where(hand => hand.reversal == 1.0 and hand.at.y > item.start.y + 11.9)
+        else panic("the rubber goes over everything")
+
+      // The file's times are rounded, so the very ticks where a fade starts and stops are left out.
+      for tick in 0..item.begins - 1 { expect player.opacity(mark, tick) == 0.0 }
+      expect player.opacity(mark, item.ends) == 1.0
+      for tick in passed + 1..margin.ticks { expect player.opacity(mark, tick) == 0.0 }
+    }
+  })
+}
+
 // The copies of a drawing in the sketch that's made on a lap.
 fn Screening.sketched(self, drawing: Html, lap: Int) -> List<Drawn> {
   (before, after) = (@film.timings[lap].released - 1, @film.timings[lap].released + 8)

@@ -1,3 +1,5 @@
+import ./player { Player }
+
 // What a player shows at a tick.
 fn played(kept: [Key], tick: Int) -> F64 {
   next = kept.find_where(key => key.tick > tick) else panic("the last key is at the loop's end")
@@ -26,4 +28,14 @@ test "an animation is written with its times, and comes back to its first value"
   expect animation(:opacity, [0.0, 1.0, 1.0, 1.0].map(single)).text()
     == "<animate attributeName='opacity' dur='0.2s' repeatCount='indefinite' "
       + "keyTimes='0;0.25;0.75;1' values='0;1;1;0'/>"
+}
+
+type Percent = Int where 0 <= it <= 100
+
+test "a drawing that has faded out leaves no trace" (percents: [Percent; 20]) {
+  opacities = percents.map(percent => F64(percent) / 100.0)
+  player = Player(faded("<circle r='1'/>", opacities).text())
+  for tick, percent in percents {
+    if percent == 0 { expect player.opacity(player.all_marks()[0], tick) == 0.0 }
+  }
 }
