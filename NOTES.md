@@ -17,7 +17,8 @@
    that you can see. The first stranger answers the last.
 3. Nothing about the suitcase or its things changes unless somebody's hand is on them, and nothing
    appears from nowhere.
-4. The notes describe only what really happens, and aren't written until it has happened.
+4. The notes describe only what really happens, and aren't written until it has happened. Nothing of
+   a lap's notes or sketch can be seen, however faintly, before that lap's kindness is done.
 5. Each seed has its own chain of people, and the same seed always makes the same file.
 6. The file plays by itself, with no script, no font and no other file.
 
@@ -30,4 +31,4 @@
   "Subject seems cold."
 - A lap is timed from when one stranger lets the suitcase go until the next one does. Tilt is
   measured from upright.
-- The observer rubs the notes out at the end of the loop. A faint trace of them is always there.
+- The observer rubs the notes out at the end of the loop.

@@ -29,8 +29,8 @@ fn sketch(scene: Scene) -> Html {
   drawing
 }
 
-// An entry is uncovered from left to right as the pencil goes along it. A trace of it is always
-// there, from the last time that it was rubbed out.
+// An entry is uncovered from left to right as the pencil goes along it, and fades to nothing as the
+// rubber passes over it.
 fn entry(id: Int, margin: Margin, story: Story) -> Html {
   item = margin.entries[id]
   drawing = match item.content {
@@ -56,11 +56,8 @@ fn entry(id: Int, margin: Margin, story: Story) -> Html {
   })
 
   ink = List.filled_by(margin.ticks, tick => margin.ink(item, tick))
-  fresh: Html = "<g clip-path='url(#written{id})'><use href='#entry{id}'/></g>"
-  """
-    <g opacity='.11'><g id='entry{id}'>{drawing}</g></g>
-    <clipPath id='written{id}'>{track.jointed(uncovered)}</clipPath>{track.faded(fresh, ink)}
-    """
+  written: Html = "<g clip-path='url(#written{id})'>{drawing}</g>"
+  "<clipPath id='written{id}'>{track.jointed(uncovered)}</clipPath>{track.faded(written, ink)}"
 }
 
 // The pencil lies along the x axis, with its middle at the origin and its point to the left.

@@ -12,8 +12,8 @@ import ./story { Visit }
 // The line that "One dent. One wheel missing." is written on.
 const heading_baseline = 116.0
 
-// The lines of the notes, from the top down. The headings, and the trace of the rubbed-out notes,
-// are the same from tick to tick, and so aren't among them.
+// The lines of the notes, from the top down. The headings are the same from tick to tick, and so
+// aren't among them.
 fn Screening.note_lines(self) -> List<(Drawn, Text)> {
   lines = @player.marks_with("aria-label").filter(((mark, _)) => {
     start = @player.place(mark, 0).origin
