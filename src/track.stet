@@ -68,8 +68,14 @@ table Attribute | element: Str                      | places: Int {
   points        | "animate attributeName='points'"  | 1
 }
 
+// How far what's played may stray from the samples. An opacity has to be exact, or something that
+// has faded out could leave a faint trace until the next key.
+fn Attribute.tolerance(self) -> F64 {
+  if self == :opacity { 0.0 } else { 3.0 / F64(10.pow(@places)) }
+}
+
 fn animation(attribute: Attribute, samples: [Sample]) -> Html {
-  kept = keys(samples, 3.0 / F64(10.pow(attribute.places)))
+  kept = keys(samples, attribute.tolerance())
   values = kept.map(key => key.sample.map(value => number(value, attribute.places)).join(" "))
   times = kept.map(key => number(F64(key.tick) / F64(samples.size), 6))
 
