@@ -38,3 +38,79 @@ test "the story is drawn, unless it's asked for in words" with scenarios {
     expect told[1] == "1. A pilot stood it upright: \"Fragile, it says, and this way up.\""
   })
 }
+
+fn expect_words(seed: u64, words: Str) {
+  with_tool(() => {
+    expect run_command("--seed {seed} --words") == CommandResult { stdout: "{words}\n" }
+  })
+}
+
+test "a bear is earned by a worn handle, and isn't said to hold it" with scenarios {
+  expect_words(557, """
+    A suitcase for Oslo goes round and round in Osaka.
+    1. A nurse gave it a bear: "A handle worn so bare has earned a bear."
+    2. A sailor stood it upright: "You have a visitor! Sit up and say hello."
+    3. A cleaner put the bear back: "Standing all by yourself! Too big for a bear now."
+    4. A grandmother wrapped it in a scarf: "They took your bear? This is a sort of hug."
+    5. A cellist tied a ribbon to its handle: "Lovely scarf. I know just the ribbon for it."
+    6. A chef took its scarf off: "A bow and a scarf? You're all knots."
+    7. A tourist laid it down to rest: "Fragile, it says. You're safer lying down."
+    8. A tailor untied its bow: "You'll never sleep with a bow in."
+    Everything is as it began.
+    """)
+}
+
+test "an umbrella isn't said to be on the handle, whether the suitcase lies or stands"
+    with scenarios {
+  expect_words(65, """
+    A suitcase for Malta goes round and round in Malmo.
+    1. A painter tied a ribbon to its handle: "Standing so nicely! You get a prize ribbon."
+    2. A grandmother gave it a bear: "Tied up like a present, and no present for you?"
+    3. A cleaner laid it down to rest: "Got your bear? Then it's bedtime."
+    4. A guard put an umbrella over it: "Lying out like that, you'll need some shade."
+    5. A nun untied its bow: "An umbrella and a bow? That's a lot to carry."
+    6. A pilot put the umbrella away: "A worn handle! You're too old to carry umbrellas."
+    7. A sailor put the bear back: "They took your umbrella! The bear will get wet."
+    8. A bride stood it upright: "Bear's on the shelf, so it's morning. Up you get."
+    Everything is as it began.
+    """)
+
+  expect_words(25, """
+    A suitcase for Basra goes round and round in Basel.
+    1. A cellist tied a ribbon to its handle: "Standing so nicely! You get a prize ribbon."
+    2. A tourist put an umbrella over it: "That bow must never get wet."
+    3. A climber wrapped it in a scarf: "Umbrella up? Then it's scarf weather."
+    4. A guard untied its bow: "That bow will snag your nice scarf."
+    5. A gardener put the umbrella away: "A worn handle! You're too old to carry umbrellas."
+    6. A cleaner laid it down to rest: "No umbrella to hold now. Have a lie down."
+    7. A painter took its scarf off: "Never sleep in a scarf. You might choke."
+    8. A grandmother stood it upright: "Fragile, it says, and this way up."
+    Everything is as it began.
+    """)
+}
+
+test "large seeds have their stories too" with scenarios {
+  expect_words(115315200, """
+    A suitcase for Corfu goes round and round in Cork.
+    1. A pilot stood it upright: "Fragile, it says, and this way up."
+    2. A child tied a ribbon to its handle: "Standing so nicely! You get a prize ribbon."
+    3. A cleaner laid it down to rest: "A bow! Been to a party? You must be worn out."
+    4. A nurse mended its strap with the bow: "Collapsed! It's the strap. This bow will mend it."
+    5. A nun wrapped it in a scarf: "Anyone in a bandage must be kept warm."
+    6. A sailor took the ribbon off its strap: "The scarf will hold you. No need for this knot."
+    7. A chef took its scarf off: "One loose end is enough. I'll hang up the scarf."
+    Everything is as it began.
+    """)
+
+  expect_words(18446744073709551615, """
+    A suitcase for Turin goes round and round in Tunis.
+    1. A child gave it a flower: "Standing there waiting for someone? Take a flower."
+    2. A painter tied a ribbon to its handle: "A flower! Is it a wedding? You need a ribbon."
+    3. A guard mended its strap with the bow: "A good ribbon, and a strap that needs it more."
+    4. A chef laid it down to rest: "A bandage! You ought to be lying down."
+    5. A climber took the ribbon off its strap: "You'll rest better with that strap undone."
+    6. A cleaner put its flower in water: "With that strap loose, you'll drop your flower."
+    7. A tourist stood it upright: "Stand up, and you can see your flower from here."
+    Everything is as it began.
+    """)
+}
