@@ -1,4 +1,10 @@
-import ./scene { Thing }
+import ./geometry { Placement, point }
+import ./luggage
+import ./props
+import ./scene { Spot, Thing }
+import ./showings { castings }
+import ./signs
+import ./story { Visit }
 
 // The words of a sentence, in small letters and without their punctuation.
 fn words_of(sentence: Str) -> List<Text> {
@@ -52,6 +58,54 @@ test "a reason points to what was seen, and names nothing else but what's about 
       expect has_any(sentence, words)
       for thing in Thing.all {
         if has_any(sentence, names(thing)) { expect thing == noticed or thing == deed.to.thing }
+      }
+    }
+  }
+}
+
+// Each reason once in every arrangement in which any loop gives it.
+fn occasions() -> List<Visit> {
+  visits = castings().flat_map(one_loop => one_loop)
+  Map.of(visits, visit => ((visit.reason, visit.found), visit)).values()
+}
+
+// Whether a reason speaks of holding, other than by the whole suitcase ("you") or the stranger
+// ("I").
+fn has_part_holding(words: Str) -> Bool {
+  holding = "hold holds holding carry carries carrying manage grip grips hang hangs lean leans"
+  words.split_in(ascii_set(".!?")).any(sentence => {
+    has_any(sentence, holding) and not has_any(sentence, "you i")
+  })
+}
+
+test "a thing that's said to hold or be held by a part of the suitcase is drawn at that part" {
+  ground = Placement { at: point(0.0, 0.0) }
+  held = occasions().filter(visit => {
+    is_part = visit.seen is :worn_handle | :torn_strap | :fragile_label | :dent | :sad_clasps
+    is_part and has_part_holding(visit.reason)
+  })
+
+  untrue = held.filter(visit => {
+    angle = F64(luggage.tilt(visit.found.suitcase))
+    part = signs.area(visit.seen, ground, angle)
+    spot = if visit.deed.to.is_lent { visit.deed.to } else { visit.deed.from }
+    props.anchor(spot, ground, angle).at.distance(part.centre) > part.radius
+  })
+
+  expect not held.is_empty()
+  expect Set.of(untrue.map(visit => (visit.reason, visit.found.suitcase))).keys() == []
+}
+
+test "a posture that a reason speaks of is one that the stranger finds or leaves" {
+  postures: List<(Spot, Str)> = [
+    (:upright, "stand standing feet"),
+    (:lying, "lie lying laid collapsed asleep sleep bed bedtime floor tucked"),
+  ]
+
+  for visit in occasions() {
+    for (posture, words) in postures {
+      if has_any(visit.reason, words) {
+        expect visit.found.has(posture) or visit.left().has(posture)
       }
     }
   }
