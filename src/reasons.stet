@@ -44,10 +44,10 @@ pub table reason(seen: Sign, deed: Deed) -> Str? {
   :worn_handle     | :stand_up       => "That poor bare handle is meant to go on top."
   :worn_handle     | :lay_down       => "Your handle's worn bare. You've worked enough."
   :worn_handle     | :open_umbrella  => "An empty handle. Here's something to hold."
-  :worn_handle     | :lend_bear      => "Nobody holding your handle? He will."
+  :worn_handle     | :lend_bear      => "A handle worn so bare has earned a bear."
   :worn_handle     | :remove_hat     => "Plain handle, fancy hat. Just be yourself."
   :worn_handle     | :water_flower   => "No bow, so the party's over. That goes in water."
-  :worn_handle     | :furl_umbrella  => "That worn handle can't manage an umbrella."
+  :worn_handle     | :furl_umbrella  => "A worn handle! You're too old to carry umbrellas."
   :worn_handle     | :uncover        => "Handle's free, so you're ready to go. Covers off!"
 
   :mended_strap    | :stand_up       => "All bandaged? Let's try you on your feet."

@@ -44,7 +44,7 @@ table names(thing: Thing) -> Str {
   :ribbon   => "ribbon bow bandage bandaged knot"
   :scarf    => "scarf blanket covers"
   :hat      => "hat hats nightcap"
-  :umbrella => "umbrella parasol"
+  :umbrella => "umbrella umbrellas parasol"
   :flower   => "flower flowers buttonhole"
   :bear     => "bear bears"
   :glasses  => "glasses sunglasses shades"
