@@ -114,3 +114,18 @@ test "large seeds have their stories too" with scenarios {
     Everything is as it began.
     """)
 }
+
+// The seed that a story in words begins by telling.
+fn told_seed(words: Str) -> u64? {
+  line = words.cut('\n').0
+  (try (try line.strip_prefix("Seed ")).strip_suffix(".")).to_u64()
+}
+
+test "a story in words begins with the seed that was picked for it" with scenarios {
+  with_tool(() => {
+    expect run_command("--words --out story.txt") == CommandResult {}
+    saved = read_file("story.txt") else panic("the story was saved")
+    seed = told_seed(saved) else panic("the story should tell its seed")
+    expect saved == "Seed {seed}.\n" + run_command("--seed {seed} --words").stdout
+  })
+}
