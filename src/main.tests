@@ -1,5 +1,6 @@
 // These tests run the real main on a simulated machine.
 import server/scenarios { CommandResult, read_file, run_command }
+import ./player { Player }
 
 fn with_tool(scene: fn()) { scenarios.run(main, autostart: false, scene) }
 
@@ -127,5 +128,33 @@ test "a story in words begins with the seed that was picked for it" with scenari
     saved = read_file("story.txt") else panic("the story was saved")
     seed = told_seed(saved) else panic("the story should tell its seed")
     expect saved == "Seed {seed}.\n" + run_command("--seed {seed} --words").stdout
+  })
+}
+
+// The seed that can be read on a picture as it opens.
+fn drawn_seed(svg: Str) -> u64? {
+  player = Player(svg)
+  (_, label) = try player.marks_with("aria-label").first_where(((mark, words)) => {
+    words.starts_with("no. ") and player.share_seen(mark, 0) == 1.0
+  })
+
+  label.trim_prefix("no. ").to_u64()
+}
+
+test "whatever is made without a seed tells one that makes it again" with scenarios {
+  (in_words, is_saved) = (each(false, true), each(false, true))
+  form = if in_words { "--words" } else { "" }
+  with_tool(() => {
+    for _ in 0..3 {
+      ran = run_command(if is_saved { "{form} --out saved" } else { Text(form) })
+      expect ran.exit_code == 0 and ran.stderr == "" and ran.stdout.is_empty() == is_saved
+
+      made = if is_saved { read_file("saved") else panic("it was saved") } else { ran.stdout }
+      told = if in_words { told_seed(made) } else { drawn_seed(made) }
+      seed = told else panic("the story should tell its seed")
+      again = run_command("{form} --seed {seed}").stdout
+      expect made == if in_words { "Seed {seed}.\n{again}" } else { again }
+      expect not again.contains("Seed")
+    }
   })
 }
