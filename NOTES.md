@@ -21,6 +21,7 @@
    a lap's notes or sketch can be seen, however faintly, before that lap's kindness is done.
 5. Each seed has its own chain of people, and the same seed always makes the same file.
 6. The file plays by itself, with no script, no font and no other file.
+7. Any story that's shown, in words or as a picture, comes from a seed that the user gave or is told.
 
 ## Other rules
 - Every story uses the ribbon, and both stands the suitcase up and lays it down. No stranger,

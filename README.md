@@ -9,6 +9,7 @@ observer keeps notes in the margin, and in an inset the owner reaches toward a g
     tmp/main --seed 0 --out tmp/suitcase.svg    # open this in a browser
     tmp/main > tmp/another.svg                  # a random seed, which is written under the title
     tmp/main --seed 0 --words                   # the same story, in words
+    tmp/main --words                            # a random story, after the line "Seed N."
 
 Seed 0 begins with the pilot, the child, the cleaner and the nurse. A seed is any number from 0 to
 2^64 - 1. A loop lasts two minutes or so, and its file is about 1 MB. The exit code is 2 for a bad

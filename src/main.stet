@@ -18,7 +18,10 @@ const random_seeds = 1_000_000
 fn main() -> u8 {
   options = cli.read<Options>("suitcase") catch e { return cli.report(e) }
   story = Story(options.seed else u64(Random.below(random_seeds)))
-  output = if options.words { story.summary() + "\n" } else { page.svg(story) }
+
+  // A picture always has its seed under the title. Words only tell one that the user didn't give.
+  seed_line = if options.seed is none { "Seed {story.seed}.\n" } else { "" }
+  output = if options.words { "{seed_line}{story.summary()}\n" } else { page.svg(story) }
   io.save_or_print(options.out?.path(), add => add(output)) catch e {
     return io.report(1, "suitcase: {e}")
   }
