@@ -46,6 +46,8 @@ reason mean.
   runs into the heading, the notes or another sketch.
 - **The wording,** by its key words. Each report and remark is about the deed that was done. Each
   reason points to what was seen, and names no other lost property but what's about to be moved.
+  In every loop, a posture that it speaks of is one that the stranger finds or leaves, and a thing
+  that's said to hold the handle, or be held by it, is drawn there.
 - **The written file,** which the tests play back with a small SVG player of their own. They use a
   sample of stories that has every stranger, deed and sign.
   - At every tick the suitcase and each thing are where the film has them. So is the stranger's
@@ -55,9 +57,12 @@ reason mean.
     half if it's the whole suitcase. This is tried in every arrangement in which it can be noticed,
     and past every stranger.
   - The margin has the notes of just the laps that have happened, each with a sketch of what was
-    left, and the pencil writes them.
+    left, and the pencil writes them. There's no trace of one, however faint, before the pencil
+    comes to it or after the rubber has passed.
   - The hall names the wrong city, and the label and the inset the right one. The owner reaches for
     the gap. Nothing jumps at the seam.
+- **A picked seed.** Words and pictures both tell it, printed or saved, and it makes the same story
+  again.
 - **The built program's files,** for a few seeds. They're well formed, refer to nothing outside
   themselves, and have no seam in Chromium. No other browser has been tried.
 
