@@ -1,5 +1,12 @@
 # Notes
 
+## Open questions
+- Is `--for Malmö` a change, when the seed's own city is Malmo? They're the same city, but the name
+  is written as typed, so the seed alone wouldn't make that file. For now it's marked "to order".
+- What should a repeated option do? Keeping only the last would drop a wish. For now repeated `--with`
+  or `--cast` lists are read as one list, and two different values of `--for`, `--in` or `--laps` are
+  refused.
+
 ## What must always hold
 1. The loop has no seam. The last moment is the first, down to the last ribbon.
 2. On every lap one stranger does one kindness, which answers something that the last one left and
@@ -8,11 +15,14 @@
    appears from nowhere. What's lent comes from the lost-property rack, and goes back there.
 4. The notes describe only what really happens, and aren't written until it has happened. Nothing of
    a lap's notes or sketch can be seen, however faintly, before that lap's kindness is done.
-5. Every seed from 0 to 2^64 - 1 is accepted, so that a timestamp will do as one. Two seeds may share
-   their people only if they differ by a multiple of 57,657,600, and README.md gives that limit. The
-   same seed always makes the same file.
+5. Every seed from 0 to 2^64 - 1 is accepted, so that a timestamp will do as one. Without `--cast`,
+   two seeds may share their people only if they differ by a multiple of 57,657,600, and README.md
+   gives that limit. The same seed and wishes always make the same file.
 6. The file plays by itself, with no script, no font and no other file.
 7. Any story that's shown, in words or as a picture, comes from a seed that the user gave or is told.
+8. Every wish is granted, or the run is refused. Whether it's refused never depends on the seed.
+9. A story made to order keeps every rule of the others: no seam, a reason that you can see for each
+   kindness, nobody twice, and true notes.
 
 ## Other rules
 - The pilot, the child, the cleaner and the nurse are one possible chain, and needn't be in the
@@ -28,7 +38,23 @@
   measured from upright.
 - The observer rubs the notes out at the end of the loop. Each line and sketch is plain squared
   paper from when the rubber has passed over it until the pencil writes it again, and also when the
-  file is first opened. The heading and the three lines under it stay.
+  file is first opened. The heading and the lines under it stay.
 - With `--words` and no `--seed`, the text begins with the line `Seed N.`, whether it's printed or
   saved. The rest is exactly what `--seed N --words` prints. There's no such line when a seed is
   given, or in an SVG.
+- A city's name is never cut short, and stays inside the sign, the label, the inset and the margin.
+  It's written smaller if need be. The label may break it after a hyphen or at a space, and the
+  margin gives each city a line if they don't fit on one.
+- A curly apostrophe (’) counts as an apostrophe, and ø as an o with an accent. An accented letter
+  has to be one character, and not a letter followed by a combining mark.
+- The names of things and strangers are in small letters, with no spaces around them.
+- If the seed's own story has the things, the length and enough laps for the cast, its kindnesses and
+  reasons stay. Otherwise the seed takes the loop that it likes best of those that do, judged for its
+  usual strangers. The luggage is always the seed's.
+- The seed's strangers come in their usual order. Then each giver takes the lap of their gift, by a
+  swap if they're already in the story, and otherwise in place of its stranger. Then each named
+  stranger who's still missing, in the list's order, replaces the earliest who isn't named.
+- A refusal has a line for each fault, which names its options and says what would be accepted.
+- The ribbon on the strap doesn't cover the city on the label.
+- A bubble's tail stops short of any hat and of the umbrella, and the bubble sits higher if that
+  leaves too little tail.
