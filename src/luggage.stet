@@ -94,6 +94,8 @@ pub fn fragile_label() -> Html {
   ])
 }
 
+pub fn blank_label() -> Html { shape("-8,38! 36,38! 36,54! -8,54! -14,46! z", :white) }
+
 // Everything but the loose end of the strap.
 pub fn Luggage.body(self) -> Html {
   Html.join([
@@ -110,7 +112,7 @@ pub fn Luggage.body(self) -> Html {
     shape("-42,-48! -32,-52 -29,-62! -38,-61 z", :brown),
     clasps(),
     fragile_label(),
-    shape("-8,38! 36,38! 36,54! -8,54! -14,46! z", :white),
+    blank_label(),
     write_centred(@address.upper_ascii(), point(13.0, 50.0), 0.45),
     box(-43.0, 14.0, 23.0, 12.0, :brown),
     shape("43,14! 43,26! 17,26! 20,22! 15,20! 20,17! 16,14! z", :brown),

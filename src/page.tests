@@ -1,6 +1,9 @@
 import ./luggage
-import ./player { bounds }
-import ./screenings { Region, Screening, region, screenings }
+import ./player { Drawn, bounds }
+import ./scene { Scene }
+import ./screenings { Region, Screening, region, screenings, screenings_of }
+import ./story { Visit }
+import ./track
 
 // What can be read in a part of the page as the loop begins.
 fn Screening.legible(self, within: Region) -> List<Text> {
@@ -29,6 +32,43 @@ test "the suitcase is in the wrong city, and its label and its owner are of the 
 
   expect player.place(label, 0) == player.place(screening.only(luggage.dent()), 0)
   expect player.share_seen(label, 0) == 1.0
+}
+
+// The white card that the suitcase's address is written on.
+fn Screening.label(self) -> Drawn { @only(luggage.blank_label()) }
+
+// The lines of writing that come straight after a drawing, and so are written on it.
+fn Screening.written_on(self, card: Drawn) -> List<(Drawn, Text)> {
+  var lines = List<(Drawn, Text)>()
+  for (mark, words) in @player.marks_with("aria-label") {
+    if mark.first == card.first + card.count + lines.size { lines.push((mark, words)) }
+  }
+
+  lines
+}
+
+test "the ribbon on the strap doesn't cover the city on seed 29's label" {
+  screening = Screening(Story(29))
+  tick = 67 * track.ticks_per_second
+  expect screening.film.frames[tick].prop(:ribbon).spot == :ribbon_on_strap
+  [(mark, "BERGEN")] = screening.written_on(screening.label()) else panic("it's for Bergen")
+  expect screening.player.share_seen(mark, tick) == 1.0
+}
+
+fn arrangement(visit: Visit) -> List<Scene> { [visit.found] }
+
+test "nothing that's lent covers the city on the label, but the blanket" {
+  set_time_limit(300s)
+  screenings_of(arrangement, screening => {
+    lines = screening.written_on(screening.label())
+    expect not lines.is_empty()
+    for lap, visit in screening.story.visits {
+      if visit.found.has(:scarf_spread) { continue }
+      for (mark, _) in lines {
+        expect screening.player.share_seen(mark, screening.film.timings[lap].begins) == 1.0
+      }
+    }
+  })
 }
 
 test "in the file, nothing in view jumps or fades as the loop starts again" {

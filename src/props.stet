@@ -127,7 +127,8 @@ pub fn unfolded_part(spot: Spot) -> Html? {
       oval(0.0, -1.0, 4.5, 4.5, :red),
     ])
     :ribbon_on_strap => Html.join([
-      shape("0,6! -9,16 -11,25! -6,22! -3,26! -1,16 z", :red),
+      // The loose end lies along the strap, so that it stays off the label.
+      shape("-2,7! -12,8 -22,6! -19,11! -22,15! -10,14 z", :red),
       shape("-12,-9! 10,-9! 11,9! -11,9! z", :red),
       line("-7,-9 -3,9|0,-9 4,9|6,-9 9,4", width: 1.0),
       shape("0,-8! -8,-17 -12,-13 z", :red),
