@@ -1,9 +1,9 @@
 // Draws a film: the suitcase, the lost property, the strangers and what they say.
 import markup
 import random { Rng }
-import ./costume
+import ./costume { Costume }
 import ./film { Film, Frame }
-import ./geometry { Placement, Point, point }
+import ./geometry { Placement, Point, mix, point }
 import ./handwriting { write, write_centred }
 import ./luggage { Luggage }
 import ./pencil { line, placed, shade, shape }
@@ -59,8 +59,42 @@ pub fn prop(thing: Thing, frames: [Frame]) -> Html {
 const speech_size = 0.9
 const speech_room = 290.0
 
-// A speech bubble, above the head of someone this size who stands at x = 0.
-fn bubble(words: Str, size: F64) -> Html {
+// A bubble's tail leaves it between these two distances from the speaker, and slants back to its
+// tip.
+const tail_left = 38.0
+const tail_right = 62.0
+const tip_x = 34.0
+const shortest_tail = 16.0
+const tail_clearance = 3.0
+
+// A bubble only rises above its usual place to keep some tail.
+fn bubble_bottom(tip_y: F64) -> F64 { min(350.0, tip_y - shortest_tail) }
+
+// Whether a tail comes down as far as a point, or nearly.
+fn tail_meets(tip_y: F64, at: Point) -> Bool {
+  along = (at.x - tail_clearance - tip_x) / (tail_right - tip_x)
+  lowest = mix(tip_y, bubble_bottom(tip_y), max(along, 0.0))
+  at.x > tip_x - tail_clearance and along < 1.0 and at.y < lowest + tail_clearance
+}
+
+// How far down the page a tail goes, if it's shown in these frames. It stops short of the speaker's
+// own hat, and of the lent hat and the umbrella as they pass below it.
+fn tail_tip(speaker: Costume, shown: [Frame]) -> F64 {
+  obstacles = shown.flat_map(frame => {
+    (hat, umbrella) = (frame.prop(:hat), frame.prop(:umbrella))
+    on_page = props.hat_top().map(at => hat.placement.locate(at))
+      + props.umbrella_top(umbrella.unfolded).map(at => umbrella.placement.locate(at))
+
+    on_page.map(at => point(at.x - frame.pose.x, at.y))
+  })
+
+  var tip_y = film.floor - speaker.height * speaker.size - 26.0
+  while obstacles.any(at => tail_meets(tip_y, at)) { tip_y -= 1.0 }
+  tip_y
+}
+
+// A speech bubble for someone who stands at x = 0.
+fn bubble(words: Str, tip_y: F64) -> Html {
   // Two lines of about the same length look better than a long one and a short one.
   whole = handwriting.width(words, speech_size)
   lines = handwriting.wrap(
@@ -71,9 +105,9 @@ fn bubble(words: Str, size: F64) -> Html {
   widest =
     lines.map(text => handwriting.width(text, speech_size)).max() else panic("there are words")
 
-  (left, right, bottom) = (-10.0, widest + 28.0, 350.0)
+  (left, right, bottom) = (-10.0, widest + 28.0, bubble_bottom(tip_y))
   top = bottom - 20.0 - 25.0 * F64(lines.size)
-  tail = "62,{bottom}! 34,{film.floor - 318.0 * size - 26.0}! 38,{bottom}!"
+  tail = "{tail_right},{bottom}! {tip_x},{tip_y}! {tail_left},{bottom}!"
   corners = [
     "{left + 14.0},{bottom} {left},{bottom - 16.0} {left},{top + 16.0} {left + 16.0},{top}",
     "{right - 16.0},{top} {right},{top + 16.0} {right},{bottom - 16.0} {right - 16.0},{bottom}",
@@ -111,10 +145,12 @@ pub fn stranger(lap: Int, visit: Visit, whole: Film, edit rng: Rng) -> Html {
   size = clothes.size
   person = Puppet { number: lap, costume: clothes, skin: puppet.any_skin(edit rng) }
 
+  reason_tip = tail_tip(clothes, frames.filter(frame => frame.explaining > 0.0))
+  farewell_tip = tail_tip(clothes, frames.filter(frame => frame.parting > 0.0))
   captions = Html.join([
     write_centred("{lap + 1}. a {visit.role.name}", point(0.0, film.floor + 38.0), 0.85),
-    track.faded(bubble(visit.reason, size), frames.map(frame => frame.explaining)),
-    track.faded(bubble(visit.role.farewell, size), frames.map(frame => frame.parting)),
+    track.faded(bubble(visit.reason, reason_tip), frames.map(frame => frame.explaining)),
+    track.faded(bubble(visit.role.farewell, farewell_tip), frames.map(frame => frame.parting)),
   ])
 
   noticed = ring(visit, whole.frames[whole.timings[lap].begins], size)

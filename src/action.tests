@@ -1,9 +1,13 @@
+import random
 import ./cast { Role }
 import ./figure
-import ./player { Drawn, Transform }
+import ./film { Timing }
+import ./player { Drawn, Player, Transform, bounds }
 import ./reasons
 import ./scene { Deed, Sign }
 import ./screenings { Screening, region, screenings }
+import ./showings { castings }
+import ./story { Story }
 
 test "everything that a stranger might say can be written, in a bubble of one or two lines" {
   var sayings: List<Text> = Role.all.map(role => Text(role.farewell))
@@ -14,7 +18,7 @@ test "everything that a stranger might say can be written, in a bubble of one or
   }
 
   for words in sayings {
-    expect 1 <= bubble(words, 1.0).text().count("aria-label") <= 2
+    expect 1 <= bubble(words, 394.0).text().count("aria-label") <= 2
   }
 }
 
@@ -158,4 +162,121 @@ test "each stranger gives their reason before they act, and says farewell afterw
       }
     }
   })
+}
+
+// Each speech bubble's outline, which is drawn twice just before its first line of words.
+fn bubbles(player: Player, visit: Visit) -> List<Drawn> {
+  lines = player.marks_with("aria-label")
+  [visit.reason, Text(visit.role.farewell)].map(saying => {
+    (mark, _) = lines.first_where(((_, words)) => saying.starts_with(words))
+      else panic("the stranger says this")
+
+    Drawn { first: mark.first - 2 }
+  })
+}
+
+// The stranger's own hat, the one that's lent, and every part of the umbrella.
+fn hats_and_umbrella(player: Player, role: Role) -> List<Drawn> {
+  [
+    costume.of(role).hat,
+    props.rigid_part(:hat),
+    props.rigid_part(:umbrella),
+    props.folded_part(:umbrella) else panic("an umbrella folds"),
+    props.unfolded_part(:umbrella_open) else panic("an umbrella opens"),
+  ].flat_map(drawing => player.copies(drawing))
+}
+
+// Points along a bubble's tail. The bubble's outline begins where the tail leaves it.
+fn tail_of(outline: [Point]) -> List<Point> { outline.filter(at => at.y > outline[0].y + 2.0) }
+
+// Whether there's bare paper between a tail and everything of these drawings that's below it.
+fn is_clear(tail: [Point], player: Player, obstacles: [Drawn], tick: Int) -> Bool {
+  area = bounds(tail)
+
+  // None of them reaches further than the umbrella's length from its origin.
+  reach = 135.0 + area.centre().distance(area.high)
+  near = obstacles.filter(drawn => player.place(drawn, tick).origin.distance(area.centre()) < reach)
+  near
+    .flat_map(drawn => player.outline(drawn, tick))
+    .filter(at => area.low.x - 2.0 < at.x < area.high.x + 2.0 and at.y < area.high.y + 2.0)
+    .all(at => not tail.any(edge => (edge.x - at.x).abs() < 2.0 and at.y < edge.y + 2.0))
+}
+
+test "a bubble's tail is clear of the chef's hat in seed 248, and of the umbrella in seed 31" {
+  (seed, seconds, role) = each((248, 84, Role.chef), (31, 9, Role.child))
+  screening = Screening(Story(u64(seed)))
+  (player, tick) = (screening.player, seconds * track.ticks_per_second)
+  visit = screening.story.visits[screening.film.frames[tick].lap]
+  speech = bubbles(player, visit)[0]
+  expect visit.role == role and player.opacity(speech, tick) > 0.5
+  expect is_clear(
+    tail_of(player.outline(speech, tick)),
+    player,
+    hats_and_umbrella(player, role),
+    tick,
+  )
+}
+
+// A loop and a lap of it for each way that a stranger can move, with the hat and the umbrella in
+// each of their spots.
+fn situations() -> List<(List<Visit>, Int)> {
+  var found = Map<(Spot, Spot, Spot, Deed, Bool), (List<Visit>, Int)>()
+  for visits in castings() {
+    for lap, visit in visits {
+      looks_back = visit.seen is :furled_umbrella | :flower_in_jar | :bear_on_shelf
+      key = (visit.found.suitcase, visit.found.hat, visit.found.umbrella, visit.deed, looks_back)
+      found[key] = (visits, lap)
+    }
+  }
+
+  found.values()
+}
+
+// The frames in which one lap's stranger is speaking, as a film of their own.
+fn clip(visits: [Visit], lap: Int) -> Film {
+  whole = Film(visits)
+
+  // The first stranger begins to speak just before the film ends.
+  var frames = List<Frame>()
+  for tick in -20..whole.frames.size - 20 {
+    frame = whole.frames[tick.floor_mod(whole.frames.size)]
+    if frame.lap == lap and frame.explaining + frame.parting > 0.0 { frames.push(frame) }
+  }
+
+  Film { frames, timings: whole.timings.map(_ => Timing { begins: 0, released: 0 }) }
+}
+
+test "no bubble's tail ever meets a hat or the umbrella, and no bubble meets the sign or the inset" {
+  set_time_limit(900s)
+  for (visits, lap) in situations() {
+    for role in Role.all {
+      var recast = copy visits, rng = random.new(0)
+      recast[lap].role = role
+      part = clip(recast, lap)
+      drawing = Html.join([
+        prop(:umbrella, part.frames),
+        prop(:hat, part.frames),
+        stranger(lap, recast[lap], part, edit rng),
+      ])
+
+      player = Player(drawing.text())
+      obstacles = hats_and_umbrella(player, role)
+      for speech in bubbles(player, recast[lap]) {
+        // A bubble keeps its shape, and only moves with its speaker.
+        start = player.place(speech, 0).origin
+        outline = player.outline(speech, 0).map(at => at.minus(start))
+        (whole, tail) = (bounds(outline), tail_of(outline))
+        expect bounds(tail).high.y - bounds(tail).low.y > 12.0
+        for tick in 0..part.frames.size {
+          if player.opacity(speech, tick) < 0.01 { continue }
+          place = player.place(speech, tick)
+          expect is_clear(tail.map(at => place.locate(at)), player, obstacles, tick)
+
+          // Unless it's between the sign and the inset, it has to be below them.
+          (low, high) = (place.locate(whole.low), place.locate(whole.high))
+          if low.x < 282.0 or high.x > 598.0 { expect low.y > 258.0 }
+        }
+      }
+    }
+  }
 }

@@ -5,6 +5,8 @@ import ./pencil { Colour, box, dot, line, oval, shade, shape }
 
 pub data Costume {
   size: F64 = 1.0,
+  // How tall they are at a size of 1, which is more in a hat that a speech bubble has to clear.
+  height: F64 = 318.0,
   coat: Colour,
   legs: Colour,
   skirt: Html = "",
@@ -137,6 +139,7 @@ pub fn of(role: Role) -> Costume {
       ]),
     }
     :chef => Costume {
+      height: 350.0,
       coat: :white,
       legs: :grey,
       front: Html.join([buttons(:graphite), shape("-10,-109! 20,-106! 24,-88! 10,-97! z", :red)]),

@@ -2,7 +2,7 @@
 //
 // Each is drawn about the point where a hand holds it.
 import markup
-import ./geometry { Placement, point }
+import ./geometry { Placement, Point, mix, point }
 import ./luggage
 import ./pencil { dot, line, oval, shape }
 import ./scene { Spot, Thing }
@@ -157,6 +157,22 @@ pub fn unfolded_part(spot: Spot) -> Html? {
     ])
     else => none
   }
+}
+
+// Points along the upper half of an oval that's centred at this height.
+fn dome(y: F64, x_radius: F64, y_radius: F64) -> List<Point> {
+  List.filled_by(37, i => {
+    spoke = point(1.0, 0.0).turned(-5.0 * F64(i))
+    point(spoke.x * x_radius, y + spoke.y * y_radius)
+  })
+}
+
+// Points along the top of the hat, when it's worn or carried.
+pub fn hat_top() -> List<Point> { dome(1.0, 31.0, 27.0) }
+
+// Points along the top of the umbrella, and its spike. `unfolded` is from 0 to 1.
+pub fn umbrella_top(unfolded: F64) -> List<Point> {
+  dome(-60.0, mix(10.0, 69.0, unfolded), 41.0) + [point(0.0, -104.0)]
 }
 
 test "a thing has a folded part exactly if it unfolds in every spot where it's lent" {
