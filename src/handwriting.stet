@@ -1,5 +1,6 @@
 // The observer's handwriting. Letters are pencil strokes, so the file needs no font.
 import markup
+import unicode
 import ./geometry { Point, point }
 import ./pencil { Colour, Knot, Stroke }
 
@@ -31,6 +32,7 @@ table letter(character: Char) -> Str? {
   'x'  => "0,10 7.5,0|7.5,10 0,0"
   'y'  => "0,10 0.3,4 3,1 6.5,3.5 8,10! 7.7,0 6,-6 3,-7 0,-5"
   'z'  => "0,10 7.5,10! 0,0! 8,0"
+  'ø'  => "5,10 1,8 0,3.5 3.5,0 7.5,2.5 8,7 4,10|8.5,11.5 -0.5,-1.5"
   'A'  => "0,0 6,17! 11.5,0|2,6 10,6.5"
   'B'  => "0.5,17 0,0|0,16 5,17 8.5,13.5 3,9! 9.5,5 6,0.5 0,0"
   'C'  => "10.5,14.5 7,17 2,14 0,7 3,1 7,0 11,2.5"
@@ -57,6 +59,7 @@ table letter(character: Char) -> Str? {
   'X'  => "0,17 10,0|10,17 0,0"
   'Y'  => "0,17 5,8.5|10.5,17 5,8.5! 4.7,0"
   'Z'  => "0,17 10,17! 0,0! 10.5,0"
+  'Ø'  => "7,17 2,14.5 0,7.5 2.5,1.3 7,0.3 11.5,5 11.5,13 6,17|12,18.5 0,-1.5"
   '0'  => "5,16 1,13 0,6 3.5,0 8,3.5 8.5,12 4,16"
   '1'  => "0,12.5 3.7,16! 3.3,0"
   '2'  => "0.5,12.5 4.5,16 8,12 4.5,5.5 0,0! 9,0.3"
@@ -73,29 +76,66 @@ table letter(character: Char) -> Str? {
   '!'  => "1.5,17 0.8,5.5|0.3,0 0.9,0.8! 0.2,0.8"
   '?'  => "0,14 3.7,17 7.5,13.5 4.3,9 3.3,5|3,0 3.6,0.8! 2.9,0.8"
   '\'' => "1.2,18 0,13.5"
+  '’'  => "1.2,18 1.4,15.5 0,13.5"
   '-'  => "0,6 6,6.3"
   '°'  => "2.3,17.5 0,15 2.3,12.5 4.6,15 z"
   _    => none
+}
+
+// Each of Unicode's combining marks, about the point where it joins its letter.
+table accent(mark: Char) -> Str? {
+  '\u{300}' => "-2,3.7 1.5,0"                    // grave
+  '\u{301}' => "-1,0 2.5,3.7"                    // acute
+  '\u{302}' => "-3,0 0,3.5! 3,0"                 // circumflex
+  '\u{303}' => "-4,0.5 -2,2.8 2,0.7 4,3"         // tilde
+  '\u{308}' => "-2.7,1 -2.1,1.9|2.1,1 2.7,1.9"   // diaeresis
+  '\u{30a}' => "0,0 -2,2 0,4 2,2 z"              // ring
+  '\u{327}' => "0.5,0 0,-1.8! 2,-3.2 -1.5,-4.8"  // cedilla
+  _         => none
 }
 
 const word_gap = 7.5
 const letter_gap = 3.0
 const slant = 0.14
 
+fn right_edge(strokes: [Stroke]) -> F64 {
+  var right = 0.0
+  for stroke in strokes {
+    for knot in stroke.knots { right = max(right, knot.at.x) }
+  }
+
+  right
+}
+
+fn accented_strokes(base: Char, mark: Char) -> List<Stroke> {
+  var strokes = letter_strokes(base)
+
+  // An accent takes the place of the dot.
+  if base == 'i' { strokes.truncate(1) }
+
+  height = if mark == '\u{327}' { 0.0 } else if base is 'a'..='z' { 13.0 } else { 19.3 }
+  join = point(right_edge(strokes) / 2.0, height)
+  outline = accent(mark) else panic("the program only writes accents that it has")
+  for stroke in pencil.strokes(outline) {
+    knots = stroke.knots.map(knot => Knot { ..knot, at: knot.at.plus(join) })
+    strokes.push(Stroke { knots, is_closed: stroke.is_closed })
+  }
+
+  strokes
+}
+
 fn letter_strokes(character: Char) -> List<Stroke> {
-  pencil.strokes(letter(character) else panic("the program only writes letters that it has"))
+  if letter(character) is some(outline) { return pencil.strokes(outline) }
+
+  [base, mark] =
+    unicode.nfd("{character}").char_list() else panic("the program only writes letters that it has")
+
+  accented_strokes(base, mark)
 }
 
 // How far the pencil moves along the line for a character, at a size of 1.
 fn advance(character: Char) -> F64 {
-  if character == ' ' { return word_gap }
-
-  var right = 0.0
-  for stroke in letter_strokes(character) {
-    for knot in stroke.knots { right = max(right, knot.at.x) }
-  }
-
-  right + letter_gap
+  if character == ' ' { word_gap } else { right_edge(letter_strokes(character)) + letter_gap }
 }
 
 pub fn width(text: Str, size: F64) -> F64 {
@@ -147,12 +187,31 @@ pub fn wrap(text: Str, size: F64, room: F64) -> List<Text> {
 
 test "every letter and digit can be written, and no two are written alike" {
   var outlines = Set<Text>()
-  for character in "abcdefghijklmnopqrstuvwxyzABCDEFGHIJKLMNOPQRSTUVWXYZ0123456789.,:!?'-°".chars {
+  for character in "abcdefghijklmnopqrstuvwxyzABCDEFGHIJKLMNOPQRSTUVWXYZ0123456789.,:!?'-°øØ’".chars {
     expect letter_strokes(character).all(stroke => stroke.knots.size >= 2)
     outline = letter(character) else panic("it has strokes")
     expect not outlines.has(outline)
     outlines.add(outline)
   }
+}
+
+test "an accented letter is its plain letter, with a mark of its own that's clear of it" {
+  var written = Set<Text>()
+  for character in "àáâãäåçèéêëìíîïñòóôõöùúûüÀÁÂÃÄÅÇÈÉÊËÌÍÎÏÑÒÓÔÕÖÙÚÛÜ".chars {
+    base = unicode.nfd("{character}").char_list()[0]
+    plain = if base == 'i' { copy letter_strokes(base)[..1] } else { letter_strokes(base) }
+    strokes = letter_strokes(character)
+    expect strokes.size > plain.size and strokes[..plain.size] == plain
+
+    heights = plain.flat_map(stroke => stroke.knots.map(knot => knot.at.y))
+    for knot in strokes[plain.size..].flat_map(stroke => stroke.knots) {
+      expect heights.all(y => if base is 'c' | 'C' { knot.at.y <= y } else { knot.at.y > y + 2.0 })
+    }
+
+    written.add(strokes.map(stroke => stroke.path(0.0, 0)).join(""))
+  }
+
+  expect written.size == 50
 }
 
 test "wrapping fills each line, and keeps every word" {
