@@ -1,5 +1,6 @@
 // The parts of the baggage hall that nobody touches.
 import markup
+import unicode
 import ./carousel
 import ./geometry { point }
 import ./handwriting { write, write_centred }
@@ -7,11 +8,12 @@ import ./pencil { box, line, shade, shape }
 import ./track
 
 fn sign(city: Str) -> Html {
+  name = unicode.upper(city)
   Html.join([
     line("104,140 104,168|246,140 246,168|92,140 118,140|234,140 260,140"),
     box(72.0, 168.0, 206.0, 74.0, :yellow),
     write_centred("Welcome to", point(175.0, 192.0), 0.8),
-    write_centred(city.upper_ascii(), point(175.0, 229.0), 1.55),
+    write_centred(name, point(175.0, 229.0), handwriting.fitted_size(name, 1.55, 190.0)),
   ])
 }
 

@@ -144,6 +144,9 @@ pub fn width(text: Str, size: F64) -> F64 {
   total
 }
 
+// The largest size, up to `size`, at which the text is no wider than `room`.
+pub fn fitted_size(text: Str, size: F64, room: F64) -> F64 { min(size, room / width(text, 1.0)) }
+
 // Writes one line, whose baseline starts at `start`. No two letters come out quite the same.
 pub fn write(text: Str, start: Point, size: F64, colour: Colour = :graphite) -> Html {
   var path = "", origin = start
@@ -163,7 +166,8 @@ pub fn write(text: Str, start: Point, size: F64, colour: Colour = :graphite) -> 
     origin.x += advance(character) * size
   }
 
-  weight = geometry.number(0.6 + size)
+  // Very small letters need a sharper pencil.
+  weight = geometry.number(min(0.6 + size, 2.4 * size))
   "<path d='{path}' stroke='{colour.hex}' stroke-width='{weight}' aria-label='{text}'/>"
 }
 

@@ -87,10 +87,11 @@ pub fn draw(city: Str, look: Luggage, whole: Film, number: Int, skin: Colour) ->
   hall.add(placed(owner.animate(distances.map(owner_pose)), point(0.0, film.floor)))
 
   shrunk = placed(hall, point(-90.0, -91.0), scale: 0.405)
+  caption = "Meanwhile, in {city}"
   card = Html.join([
     shade("4,5! 298,5! 298,231! 4,231! z", :graphite, 0.2),
     box(0.0, 0.0, 294.0, 226.0, :white),
-    write("Meanwhile, in {city}", point(16.0, 32.0), 0.85),
+    write(caption, point(16.0, 32.0), handwriting.fitted_size(caption, 0.85, 260.0)),
     "<g stroke-width='2.6'>{shrunk}</g>",
     write("the owner", point(84.0, 216.0), 0.65),
     shade("-16,12! 22,-18! 34,-2! -4,28! z|258,-4! 270,-19! 308,12! 296,27! z", :straw, 0.55),

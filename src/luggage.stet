@@ -1,8 +1,9 @@
 // The suitcase. It's drawn upright about its own middle, with the handle on top.
 import markup
 import random { Rng }
+import unicode
 import ./geometry { Placement, Point, point }
-import ./handwriting { write, write_centred }
+import ./handwriting { fitted_size, write, write_centred }
 import ./pencil { Colour, box, dot, line, oval, shade, shape }
 import ./scene { Spot }
 
@@ -96,6 +97,29 @@ pub fn fragile_label() -> Html {
 
 pub fn blank_label() -> Html { shape("-8,38! 36,38! 36,54! -8,54! -14,46! z", :white) }
 
+const label_room = 40.0
+
+// The name goes on two lines if that lets it be larger. It can break after a hyphen or at a space.
+fn written_address(name: Str) -> Html {
+  var largest = fitted_size(name, 0.45, label_room)
+  var writing = write_centred(name, point(13.0, 50.0), largest)
+  for at, byte in name.bytes {
+    if byte is not ' ' | '-' { continue }
+
+    (first, second) = (name[..at + 1].trim(), name[at + 1..].trim())
+    size = min(fitted_size(first, 0.26, label_room), fitted_size(second, 0.26, label_room))
+    if size > largest {
+      largest = size
+      writing = Html.join([
+        write_centred(first, point(13.0, 45.3), size),
+        write_centred(second, point(13.0, 52.0), size),
+      ])
+    }
+  }
+
+  writing
+}
+
 // Everything but the loose end of the strap.
 pub fn Luggage.body(self) -> Html {
   Html.join([
@@ -113,7 +137,7 @@ pub fn Luggage.body(self) -> Html {
     clasps(),
     fragile_label(),
     blank_label(),
-    write_centred(@address.upper_ascii(), point(13.0, 50.0), 0.45),
+    written_address(unicode.upper(@address)),
     box(-43.0, 14.0, 23.0, 12.0, :brown),
     shape("43,14! 43,26! 17,26! 20,22! 15,20! 20,17! 16,14! z", :brown),
     box(26.0, 11.5, 8.0, 17.0, :yellow),

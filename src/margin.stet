@@ -88,13 +88,28 @@ fn hand(margin: Margin, skin: Colour) -> Html {
   track.moved(drawing, hands.map(each_tick => each_tick.at))
 }
 
+// The two lines above the last of the heading. If the cities need a line each, the three close up.
+fn particulars(story: Story, left: F64) -> Html {
+  subject = "Subject: one suitcase, unclaimed."
+  (label, place) = ("Label says {story.right_city}.", "This is {story.wrong_city}.")
+  room = observer.right - left
+  lines: List<(Text, F64)> = if handwriting.width("{label} {place}", 0.76) <= room {
+    [(subject, 76.0), ("{label} {place}", 96.0)]
+  } else {
+    [(subject, 62.0), (label, 80.0), (place, 98.0)]
+  }
+
+  Html.join(
+    lines.map(((text, y)) => write(text, point(left, y), handwriting.fitted_size(text, 0.76, room)))
+  )
+}
+
 pub fn draw(story: Story, look: Luggage, margin: Margin, skin: Colour) -> Html {
   left = observer.sketch_left + 10.0
   heading = Html.join([
     write("Observations", point(left, 38.0), 1.1),
     line("{left},45 1010,46 1090,44"),
-    write("Subject: one suitcase, unclaimed.", point(left, 76.0), 0.76),
-    write("Label says {story.right_city}. This is {story.wrong_city}.", point(left, 96.0), 0.76),
+    particulars(story, left),
     write("One dent. One wheel missing.", point(left, 116.0), 0.76),
   ])
 

@@ -7,7 +7,7 @@ import ./story { Visit }
 
 pub const sketch_left = 928.0
 pub const text_left = 994.0
-const right = 1272.0
+pub const right = 1272.0
 const top = 132.0
 const bottom = 792.0
 const line_height = 20.0

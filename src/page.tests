@@ -1,4 +1,6 @@
+import unicode
 import ./luggage
+import ./pencil
 import ./player { Drawn, bounds }
 import ./scene { Scene }
 import ./screenings { Region, Screening, region, screenings, screenings_of }
@@ -69,6 +71,52 @@ test "nothing that's lent covers the city on the label, but the blanket" {
       }
     }
   })
+}
+
+// Checks that the writing on a card says this, and is all in view and inside the card's edge.
+fn Screening.expect_on(self, card: Drawn, words: Str) {
+  lines = @written_on(card)
+  expect lines.map(line => line.1).join("").replace(" ", "") == words.replace(" ", "")
+
+  edge = bounds(@player.outline(Drawn { first: card.first }, 0))
+  for (mark, _) in lines {
+    writing = bounds(@player.outline(mark, 0))
+    expect edge.low.x < writing.low.x and writing.high.x < edge.high.x
+    expect edge.low.y < writing.low.y and writing.high.y < edge.high.y
+    expect @player.share_seen(mark, 0) == 1.0
+  }
+}
+
+test "a long name is written in full, inside the sign, the label, the inset and the margin" {
+  (right, wrong) = each(
+    ("São José dos Campos", "Newcastle upon Tyne"),
+    ("WWWWWWWWWWWWWWWWWWWW", "mmmmmmmmmmmmmmmmmmmm"),
+    ("Åçñ-Îøü Çôãè", "ÅÇ"),
+    ("Ç", "L’Aquila"),
+    ("St. John's", "Aix-en-Provence"),
+    ("A                  B", "Å-WWWWWWWWWWWWWWWWWÇ"),
+  )
+
+  (right_city, wrong_city) = each((Text(right), Text(wrong)), (Text(wrong), Text(right)))
+  screening = Screening(Story { ..Story(1), right_city, wrong_city })
+  player = screening.player
+  screening.expect_on(screening.label(), unicode.upper(right_city))
+  sign = screening.only(pencil.box(72.0, 168.0, 206.0, 74.0, :yellow))
+  screening.expect_on(sign, "Welcome to {unicode.upper(wrong_city)}")
+  [card] = player.copies(pencil.box(0.0, 0.0, 294.0, 226.0, :white)) else panic("there's an inset")
+  screening.expect_on(card, "Meanwhile, in {right_city}")
+
+  // The heading's lines come down the margin in order, and end where the notes expect them to.
+  expect screening.legible(:margin)
+    .join(" ")
+    .contains("Label says {right_city}. This is {wrong_city}. One dent.")
+
+  for (mark, words) in player.marks_with("aria-label") {
+    if not (words.starts_with("Label says") or words.starts_with("This is")) { continue }
+    writing = bounds(player.outline(mark, 0))
+    expect 924.0 < writing.low.x and writing.high.x < 1276.0
+    expect 60.0 < writing.low.y and writing.high.y < 105.0
+  }
 }
 
 test "in the file, nothing in view jumps or fades as the loop starts again" {

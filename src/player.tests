@@ -237,7 +237,15 @@ pub fn Player.outline(self, drawn: Drawn, tick: Int) -> List<Point> {
   for mark in drawn.first..drawn.first + drawn.count {
     for stroke in @strokes(mark, tick) {
       for i in 1..stroke.size {
-        steps = stroke[i].distance(stroke[i - 1]).round().to_int() else panic("a line is finite")
+        // Writing can be so small that none of its steps is a pixel long.
+        length = stroke[i].distance(stroke[i - 1])
+        rounded = if @tag(mark).attributes.has("aria-label") {
+          length.ceil()
+        } else {
+          length.round()
+        }
+
+        steps = rounded.to_int() else panic("a line is finite")
         for step in 0..steps {
           all.push(stroke[i - 1].toward(stroke[i], F64(step) / F64(steps)))
         }
