@@ -2,22 +2,41 @@ import cli
 import io
 import ./page
 import ./story { Story }
+import ./wishes { Request }
 
 // Draws a looping SVG of a lost suitcase, and the strangers who look after it.
 data Options {
-  seed: u64?,      // which story to tell (a random one if it's left out)
-  out: cli.File?,  // save to this file, and don't print
-  words: Bool,     // tell the story in words, and don't draw it
+  seed: u64?,                     // which story to tell (a random one if it's left out)
+  out: cli.File?,                 // save to this file, and don't print
+  words: Bool,                    // tell the story in words, and don't draw it
+  right_city: List<cli.AnyText>,  // where the suitcase should be
+  wrong_city: List<cli.AnyText>,  // where it is
 }
 
-Options is cli.Cli { seed as "-s --seed N", out as "-o --out FILE" }
+Options is cli.Cli {
+  seed as "-s --seed N",
+  out as "-o --out FILE",
+  right_city as "--for CITY",
+  wrong_city as "--in CITY"
+}
+
+fn texts(values: [cli.AnyText]) -> List<Text> { values.map(value => value.text()) }
+
+fn Options.request(self) -> Request {
+  Request { right_city: texts(@right_city), wrong_city: texts(@wrong_city) }
+}
 
 // A seed that the program picks is short, so that it's easy to copy.
 const random_seeds = 1_000_000
 
 fn main() -> u8 {
   options = cli.read<Options>("suitcase") catch e { return cli.report(e) }
-  story = Story(options.seed else u64(Random.below(random_seeds)))
+  wished = options.request().wishes() catch refusal {
+    for fault in refusal.faults { io.print_error("suitcase: {fault}") }
+    return 2
+  }
+
+  story = Story(options.seed else u64(Random.below(random_seeds)), wished)
 
   // A picture always has its seed under the title. Words only tell one that the user didn't give.
   seed_line = if options.seed is none { "Seed {story.seed}.\n" } else { "" }

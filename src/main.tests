@@ -158,3 +158,56 @@ test "whatever is made without a seed tells one that makes it again" with scenar
     }
   })
 }
+
+// Seed 0's own story, after the line that names its cities.
+const seed_0_laps = """
+  1. A pilot stood it upright: "Fragile, it says, and this way up."
+  2. A child tied a ribbon to its handle: "Standing so nicely! You get a prize ribbon."
+  3. A cleaner laid it down to rest: "A bow! Been to a party? You must be worn out."
+  4. A nurse mended its strap with the bow: "Collapsed! It's the strap. This bow will mend it."
+  5. A nun wrapped it in a scarf: "Anyone in a bandage must be kept warm."
+  6. A sailor took the ribbon off its strap: "The scarf will hold you. No need for this knot."
+  7. A chef took its scarf off: "One loose end is enough. I'll hang up the scarf."
+  Everything is as it began.
+  """
+
+fn expect_told(arguments: Str, words: Str) {
+  with_tool(() => {
+    expect run_command("{arguments} --words") == CommandResult { stdout: "{words}\n" }
+  })
+}
+
+test "cities are told as they were typed" with scenarios {
+  expect_told(
+    `--seed 0 --for "São Paulo" --in "St. John's"`,
+    "A suitcase for São Paulo goes round and round in St. John's.\n{seed_0_laps}",
+  )
+}
+
+test "a picture is marked as made to order only if the wishes changed it" with scenarios {
+  with_tool(() => {
+    own = run_command("--seed 0").stdout
+    expect own.contains("aria-label='no. 0'")
+    expect run_command("--seed 0 --for Malmo --in Malta").stdout == own
+    expect run_command("--seed 0 --for Malmö").stdout.contains("aria-label='no. 0, to order'")
+  })
+}
+
+// Checks that nothing is made, and that just these options are blamed.
+fn expect_refused(arguments: Str, at_fault: [Str], hint: Str) {
+  refused = run_command("{arguments} --out saved")
+  expect refused.exit_code == 2 and refused.stdout == "" and read_file("saved") is none
+  expect refused.stderr.contains(hint)
+  for option in ["--for", "--in", "--with", "--laps", "--cast"] {
+    expect refused.stderr.contains(option) == at_fault.has(option)
+  }
+}
+
+test "a bad city is refused, and so is the same city twice" with scenarios {
+  with_tool(() => {
+    expect_refused("--seed 0 --for Zürich --in ZURICH --words", ["--for", "--in"], "accents")
+    expect_refused("--for Łódź --in Oslo", ["--for"], "up to 20 characters")
+    expect_refused("--for '' --in -Oslo", ["--for", "--in"], "ends with a letter")
+    expect_refused("--in Oslo --in Lima", ["--in"], "only one")
+  })
+}

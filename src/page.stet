@@ -61,11 +61,15 @@ fn tea_stain(edit rng: Rng) -> Html {
   "<g opacity='.22'>{pencil.placed(ring, at, 360.0 * rng.float())}</g>"
 }
 
+fn edition(story: Story) -> Text {
+  if story.is_to_order { "no. {story.seed}, to order" } else { "no. {story.seed}" }
+}
+
 fn heading(story: Story) -> Html {
   Html.join([
     write("Notes on an Unclaimed Suitcase", point(60.0, 78.0), 1.55),
     pencil.line("58,90 300,92 556,88|120,96 330,96 520,94"),
-    write("no. {story.seed}", point(62.0, 119.0), 0.8),
+    write(edition(story), point(62.0, 119.0), 0.8),
   ])
 }
 
@@ -99,7 +103,7 @@ pub fn svg(story: Story) -> Text {
   drawing = picture(story)
   page: Html = """
     <svg xmlns='http://www.w3.org/2000/svg' viewBox='0 0 {width} {height}' role='img'>
-    <title>Notes on an Unclaimed Suitcase, no. {story.seed}</title>
+    <title>Notes on an Unclaimed Suitcase, {edition(story)}</title>
     <desc>{story.summary()}</desc>
     <defs>{pencil.definitions()}<clipPath id='page'><rect width='{width}' height='{height}'/></clipPath></defs>
     {squared_paper()}

@@ -2,8 +2,10 @@
 import random { Rng }
 import ./cast { Role }
 import ./chain { Chain }
+import ./city
 import ./reasons
 import ./scene { Deed, Scene, Sign }
+import ./wishes { Wishes }
 
 // One lap's encounter.
 pub data Visit { role: Role, found: Scene, seen: Sign, reason: Text, deed: Deed }
@@ -47,7 +49,31 @@ const mixups: List<(Text, Text)> = [
   ("Basel", "Basra"),
 ]
 
-pub data Story { seed: u64, right_city: Text, wrong_city: Text, visits: List<Visit> }
+pub data Story {
+  seed: u64,
+  right_city: Text,
+  wrong_city: Text,
+  visits: List<Visit>,
+  // Whether wishes made it differ from the seed's own.
+  is_to_order: Bool,
+}
+
+// Returns the right city and the wrong one. One that wasn't given is the seed's own, or the seed's
+// other one if its own has been taken.
+fn cities(own_right: Str, own_wrong: Str, wished: Wishes) -> (Text, Text) {
+  require not city.is_same(own_right, own_wrong)
+
+  claim not city.is_same(result.0, result.1) and result.0 != result.1
+
+  match (wished.right_city, wished.wrong_city) {
+    (some(right), some(wrong)) => (right, wrong)
+    (some(right), none) =>
+      (right, if city.is_same(right, own_wrong) { own_right } else { own_wrong })
+    (none, some(wrong)) =>
+      (if city.is_same(own_right, wrong) { own_wrong } else { own_right }, wrong)
+    (none, none) => (own_right, own_wrong)
+  }
+}
 
 // How well a loop suits the people who would act it, with enough luck that the same few don't win.
 fn appeal(candidate: Chain, roles: [Role], edit rng: Rng) -> F64 {
@@ -79,10 +105,15 @@ pub fn cast_visits(kindnesses: Chain, roles: [Role]) -> List<Visit> {
   })
 }
 
-pub fn Story.new(seed: u64) -> Story {
+pub fn Story.new(seed: u64, wished: Wishes = Wishes {}) -> Story {
   claim goes_round(result.visits)
   claim 7 <= result.visits.size <= 9
   claim result.seed == seed and result.right_city != result.wrong_city
+  claim not city.is_same(result.right_city, result.wrong_city)
+
+  // A city that's wished for is named as it was typed.
+  claim if wished.right_city is some(name) { result.right_city == name }
+  claim if wished.wrong_city is some(name) { result.wrong_city == name }
 
   // The strangers come in the seed's order, and nobody comes twice.
   claim result.visits.map(visit => visit.role) == cast.queue(seed)[..result.visits.size]
@@ -95,8 +126,11 @@ pub fn Story.new(seed: u64) -> Story {
   best = appeals.find_max_by(score => score) else panic("there are loops")
 
   (one, other) = mixups[rng.below(mixups.size)]
-  (right_city, wrong_city) = if rng.chance(0.5) { (one, other) } else { (other, one) }
-  Story { seed, right_city, wrong_city, visits: cast_visits(loops[best], roles) }
+  (own_right, own_wrong) = if rng.chance(0.5) { (one, other) } else { (other, one) }
+  (right_city, wrong_city) = cities(own_right, own_wrong, wished)
+
+  is_to_order = right_city != own_right or wrong_city != own_wrong
+  Story { seed, right_city, wrong_city, visits: cast_visits(loops[best], roles), is_to_order }
 }
 
 pub spec fn share_people(one: [Visit], other: [Visit]) -> Bool {

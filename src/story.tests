@@ -26,3 +26,23 @@ test "the story in words has each lap's stranger, deed and reason, in order" {
     expect lines[lap + 1].ends_with("\"{visit.reason}\"")
   }
 }
+
+test "a city that isn't given is the seed's own, or its other one if that's taken" {
+  own = Story(u64(each(0..12)))
+  (right, wrong) = (own.right_city, own.wrong_city)
+  expect not city.is_same(right, wrong)
+  for (wished, cities) in [
+    (Wishes { right_city: "Glasgow" }, (Text("Glasgow"), wrong)),
+    (Wishes { wrong_city: "Glasgow" }, (right, Text("Glasgow"))),
+    (Wishes { right_city: wrong.upper_ascii() }, (wrong.upper_ascii(), right)),
+    (Wishes { wrong_city: right.upper_ascii() }, (wrong, right.upper_ascii())),
+    (Wishes { right_city: right.upper_ascii() }, (right.upper_ascii(), wrong)),
+  ] {
+    expect Story(own.seed, wished)
+      == Story { ..own, right_city: cities.0, wrong_city: cities.1, is_to_order: true }
+  }
+
+  expect Story(own.seed, Wishes { right_city: right, wrong_city: wrong }) == own
+}
+
+expect mixups.all(((one, other)) => not city.is_same(one, other))
