@@ -11,19 +11,29 @@ data Options {
   words: Bool,                    // tell the story in words, and don't draw it
   right_city: List<cli.AnyText>,  // where the suitcase should be
   wrong_city: List<cli.AnyText>,  // where it is
+  // lend these, as in bear,hat: ribbon, scarf, hat, umbrella, flower, bear, sunglasses
+  things: List<cli.AnyText>,
+  laps: List<cli.AnyText>,  // 7, 8 or 9
 }
 
 Options is cli.Cli {
   seed as "-s --seed N",
   out as "-o --out FILE",
   right_city as "--for CITY",
-  wrong_city as "--in CITY"
+  wrong_city as "--in CITY",
+  things as "--with THINGS",
+  laps as "--laps N"
 }
 
 fn texts(values: [cli.AnyText]) -> List<Text> { values.map(value => value.text()) }
 
 fn Options.request(self) -> Request {
-  Request { right_city: texts(@right_city), wrong_city: texts(@wrong_city) }
+  Request {
+    right_city: texts(@right_city),
+    wrong_city: texts(@wrong_city),
+    things: texts(@things),
+    laps: texts(@laps),
+  }
 }
 
 // A seed that the program picks is short, so that it's easy to copy.

@@ -211,3 +211,29 @@ test "a bad city is refused, and so is the same city twice" with scenarios {
     expect_refused("--in Oslo --in Lima", ["--in"], "only one")
   })
 }
+
+test "a story that has the things and the length is kept, and a taken city gives way"
+    with scenarios {
+  expect_told(
+    "--seed 0 --in Malmö --with scarf,ribbon --laps 7",
+    "A suitcase for Malta goes round and round in Malmö.\n{seed_0_laps}",
+  )
+}
+
+test "bad things and bad lengths are refused, and every option at fault is named" with scenarios {
+  with_tool(() => {
+    for things in ["''", "bear,", "glasses", "suitcase", "Bear"] {
+      expect_refused("--with {things}", ["--with"], "flower, bear, sunglasses")
+    }
+
+    for laps in ["6", "10", "-8", "eight", "''", "99999999999999999999"] {
+      expect_refused("--laps {laps}", ["--laps"], "7, 8 or 9")
+    }
+
+    expect_refused("--with hat,hat", ["--with"], "once")
+    expect_refused("--laps 7 --laps 8", ["--laps"], "only one")
+    expect_refused("--with hat,bear --with scarf --laps 9", ["--with"], "at most two")
+    expect_refused("--with hat,bear --laps 7", ["--with", "--laps"], "8 or 9")
+    expect_refused("--for 1 --with cake --laps 3", ["--for", "--with", "--laps"], "7, 8 or 9")
+  })
+}

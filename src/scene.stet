@@ -79,6 +79,11 @@ claim every deed: Deed { deed.from.thing == deed.to.thing and deed.from != deed.
 
 pub fn Deed.undoes(self, other: Deed) -> Bool { @from == other.to and @to == other.from }
 
+// Whether it takes this thing from the rack, and gives it to the suitcase.
+pub fn Deed.lends(self, thing: Thing) -> Bool {
+  @to.thing == thing and @to.is_lent and not @from.is_lent
+}
+
 pub data Scene {
   suitcase: Spot,
   ribbon: Spot = :ribbon_on_rack,

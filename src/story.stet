@@ -4,7 +4,7 @@ import ./cast { Role }
 import ./chain { Chain }
 import ./city
 import ./reasons
-import ./scene { Deed, Scene, Sign }
+import ./scene { Deed, Scene, Sign, Thing }
 import ./wishes { Wishes }
 
 // One lap's encounter.
@@ -95,6 +95,7 @@ pub fn cast_visits(kindnesses: Chain, roles: [Role]) -> List<Visit> {
   claim goes_round(result)
   claim result.size == kindnesses.deeds.size
   claim every lap, visit in result { visit.role == roles[lap] }
+  claim every lap, visit in result { visit.deed == kindnesses.deeds[lap] }
 
   laps = kindnesses.deeds.size
   List.filled_by(laps, lap => {
@@ -103,6 +104,24 @@ pub fn cast_visits(kindnesses: Chain, roles: [Role]) -> List<Visit> {
     reason = reasons.reason(seen, deed) else panic("each deed in a loop answers the one before")
     Visit { role: roles[lap], found: kindnesses.scenes[lap], seen, reason, deed }
   })
+}
+
+spec fn lends_all(visits: [Visit], things: [Thing]) -> Bool {
+  every thing in things {
+    any visit in visits { visit.deed.lends(thing) }
+  }
+}
+
+// Casts a loop that the wishes allow.
+fn cast_to_order(kindnesses: Chain, roles: [Role], wished: Wishes) -> List<Visit> {
+  proved require kindnesses.is_loop() and wished.allow(kindnesses.deeds)
+  claim goes_round(result) and result.size == kindnesses.deeds.size
+  claim every lap, visit in result { visit.role == roles[lap] }
+  claim lends_all(result, wished.things)
+
+  visits = cast_visits(kindnesses, roles)
+  prove visits.map(visit => visit.deed) == kindnesses.deeds
+  visits
 }
 
 pub fn Story.new(seed: u64, wished: Wishes = Wishes {}) -> Story {
@@ -115,6 +134,10 @@ pub fn Story.new(seed: u64, wished: Wishes = Wishes {}) -> Story {
   claim if wished.right_city is some(name) { result.right_city == name }
   claim if wished.wrong_city is some(name) { result.wrong_city == name }
 
+  // It has the length that's wished for, and each thing is lent.
+  claim if wished.laps is some(laps) { result.visits.size == laps }
+  claim lends_all(result.visits, wished.things)
+
   // The strangers come in the seed's order, and nobody comes twice.
   claim result.visits.map(visit => visit.role) == cast.queue(seed)[..result.visits.size]
   claim result.visits.all_distinct(visit => visit.role)
@@ -123,14 +146,24 @@ pub fn Story.new(seed: u64, wished: Wishes = Wishes {}) -> Story {
   roles = cast.queue(seed)
   loops = chain.all_loops()
   appeals = loops.map(candidate => appeal(candidate, roles, edit rng))
-  best = appeals.find_max_by(score => score) else panic("there are loops")
+  own = appeals.find_max_by(score => score) else panic("there are loops")
+
+  // The seed's own loop is its favourite of all, so it's kept whenever the wishes allow it.
+  allowed = List.filled_by(loops.size, at => at).filter(at => wished.allow(loops[at].deeds))
+  best = allowed.max_by(at => appeals[at]) else panic("wishes that no loop allows are refused")
 
   (one, other) = mixups[rng.below(mixups.size)]
   (own_right, own_wrong) = if rng.chance(0.5) { (one, other) } else { (other, one) }
   (right_city, wrong_city) = cities(own_right, own_wrong, wished)
 
-  is_to_order = right_city != own_right or wrong_city != own_wrong
-  Story { seed, right_city, wrong_city, visits: cast_visits(loops[best], roles), is_to_order }
+  is_to_order = best != own or right_city != own_right or wrong_city != own_wrong
+  Story {
+    seed,
+    right_city,
+    wrong_city,
+    visits: cast_to_order(loops[best], roles, wished),
+    is_to_order,
+  }
 }
 
 pub spec fn share_people(one: [Visit], other: [Visit]) -> Bool {

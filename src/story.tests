@@ -46,3 +46,27 @@ test "a city that isn't given is the seed's own, or its other one if that's take
 }
 
 expect mixups.all(((one, other)) => not city.is_same(one, other))
+
+test "a seed keeps its own story if that has the things and the length" {
+  own = Story(u64(each(0..8)))
+  things = Thing.all.filter(thing => own.visits.any(visit => visit.deed.lends(thing)))
+  expect Story(own.seed, Wishes { things, laps: own.visits.size }) == own
+}
+
+test "otherwise the loop varies with the seed, which keeps its strangers and its cities" {
+  // Only three loops have the hat and seven laps.
+  wished = each(Wishes { things: [:hat], laps: 7 }, Wishes { things: [:bear, :glasses] })
+  var chains = Set<List<Deed>>()
+  for seed in 0..12 {
+    (own, ordered) = (Story(u64(seed)), Story(u64(seed), wished))
+    chains.add(ordered.visits.map(visit => visit.deed))
+    expect ordered.visits[..7].map(visit => visit.role) == own.visits[..7].map(visit => visit.role)
+    expect (ordered.right_city, ordered.wrong_city) == (own.right_city, own.wrong_city)
+    expect ordered.is_to_order == (ordered.visits != own.visits)
+    for thing in wished.things {
+      expect ordered.visits.any(visit => visit.found.spot(thing).is_lent)
+    }
+  }
+
+  expect chains.size >= 3
+}

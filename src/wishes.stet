@@ -1,11 +1,28 @@
 // What a user may ask of a story. Nothing here knows the seed, so no refusal can depend on it.
+import ./chain { max_laps, min_laps }
 import ./city
+import ./scene { Deed, Thing }
 
-pub data Wishes { right_city: Text? = none, wrong_city: Text? = none }
-  where not (right_city is some(right) and wrong_city is some(wrong) and city.is_same(right, wrong))
+pub data Wishes {
+  right_city: Text? = none,
+  wrong_city: Text? = none,
+  things: List<Thing> = [],
+  laps: Int? = none,
+} where not (right_city is some(right) and wrong_city is some(wrong) and city.is_same(right, wrong))
+
+// Whether a loop of these deeds has all that's wished of it.
+pub fn Wishes.allow(self, deeds: [Deed]) -> Bool {
+  (@laps is none or @laps == deeds.size)
+    and @things.all(thing => deeds.any(deed => deed.lends(thing)))
+}
 
 // What was typed after each use of each option.
-pub data Request { right_city: List<Text> = [], wrong_city: List<Text> = [] }
+pub data Request {
+  right_city: List<Text> = [],
+  wrong_city: List<Text> = [],
+  things: List<Text> = [],
+  laps: List<Text> = [],
+}
 
 // Each fault names its options, and says what would be accepted.
 pub data Refusal { faults: List<Text> }
@@ -33,6 +50,61 @@ fn read_city(option: Str, values: [Text], edit faults: List<Text>) -> Text? {
   none
 }
 
+fn read_laps(values: [Text], edit faults: List<Text>) -> Int? {
+  text = try only_value("--laps", values, edit faults)
+  if text.to_int() is some(laps) and min_laps <= laps <= max_laps { return laps }
+
+  faults.push("--laps takes 7, 8 or 9")
+  none
+}
+
+// An option's lists, read as one.
+fn items(lists: [Text]) -> List<Text> {
+  lists.flat_map(list => list.split(',').map(item => Text(item)))
+}
+
+const gifts: List<Thing> = Thing.all.filter(thing => thing != :suitcase)
+
+fn gift_name(thing: Thing) -> Text {
+  if thing == :glasses { "sunglasses" } else { thing.name }
+}
+
+fn read_gift(option: Str, name: Str, edit faults: List<Text>) -> Thing? {
+  if gifts.first_where(thing => gift_name(thing) == name) is some(thing) { return thing }
+
+  names = gifts.map(gift_name).join(", ")
+  faults.push("{option} has no thing called \"{name}\". The things are {names}")
+  none
+}
+
+fn read_things(lists: [Text], edit faults: List<Text>) -> List<Thing> {
+  var things = List<Thing>()
+  for name in items(lists) {
+    thing = read_gift("--with", name, edit faults) else continue
+    if things.has(thing) {
+      faults.push("--with has {name} twice, and takes each thing once")
+    } else {
+      things.push(thing)
+    }
+  }
+
+  things
+}
+
+// Every loop has the ribbon, and no loop has room for more than two of the other things.
+fn check_room(things: [Thing], laps: Int?, edit faults: List<Text>) {
+  extras = things.count(thing => thing != :ribbon)
+  if extras > 2 {
+    faults.push("too many things in --with: a story has at most two besides the ribbon")
+  }
+
+  if extras > 1 and laps == 7 {
+    faults.push(
+      "too many things in --with for --laps 7: that has one besides the ribbon, and 8 or 9 have two"
+    )
+  }
+}
+
 // Fails with every fault, and not just the first.
 pub fn Request.wishes(self) -> Wishes {
   var faults = List<Text>()
@@ -42,6 +114,10 @@ pub fn Request.wishes(self) -> Wishes {
     faults.push("--for and --in take two cities that differ in more than capitals and accents")
   }
 
+  things = read_things(@things, edit faults)
+  laps = read_laps(@laps, edit faults)
+  check_room(things, laps, edit faults)
+
   if not faults.is_empty() { fail Refusal { faults } }
-  Wishes { right_city, wrong_city }
+  Wishes { right_city, wrong_city, things, laps }
 }
