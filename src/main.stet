@@ -14,6 +14,10 @@ data Options {
   // lend these, as in bear,hat: ribbon, scarf, hat, umbrella, flower, bear, sunglasses
   things: List<cli.AnyText>,
   laps: List<cli.AnyText>,  // 7, 8 or 9
+  // include these, as in nurse,cellist:bear, where the cellist gives the bear: pilot, child,
+  // cleaner, nurse, nun, sailor, chef, cellist, gardener, tailor, grandmother, bride, guard,
+  // climber, tourist, painter
+  cast: List<cli.AnyText>,
 }
 
 Options is cli.Cli {
@@ -22,7 +26,8 @@ Options is cli.Cli {
   right_city as "--for CITY",
   wrong_city as "--in CITY",
   things as "--with THINGS",
-  laps as "--laps N"
+  laps as "--laps N",
+  cast as "--cast PEOPLE"
 }
 
 fn texts(values: [cli.AnyText]) -> List<Text> { values.map(value => value.text()) }
@@ -33,6 +38,7 @@ fn Options.request(self) -> Request {
     wrong_city: texts(@wrong_city),
     things: texts(@things),
     laps: texts(@laps),
+    cast: texts(@cast),
   }
 }
 

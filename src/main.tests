@@ -1,5 +1,6 @@
 // These tests run the real main on a simulated machine.
 import server/scenarios { CommandResult, read_file, run_command }
+import ./cast { Role }
 import ./player { Player }
 
 fn with_tool(scene: fn()) { scenarios.run(main, autostart: false, scene) }
@@ -235,5 +236,105 @@ test "bad things and bad lengths are refused, and every option at fault is named
     expect_refused("--with hat,bear --with scarf --laps 9", ["--with"], "at most two")
     expect_refused("--with hat,bear --laps 7", ["--with", "--laps"], "8 or 9")
     expect_refused("--for 1 --with cake --laps 3", ["--for", "--with", "--laps"], "7, 8 or 9")
+  })
+}
+
+test "a giver swaps laps, and a missing stranger replaces the earliest who isn't named"
+    with scenarios {
+  expect_told(
+    "--seed 557 --cast pilot,grandmother:bear,sailor",
+    """
+      A suitcase for Oslo goes round and round in Osaka.
+      1. A grandmother gave it a bear: "A handle worn so bare has earned a bear."
+      2. A sailor stood it upright: "You have a visitor! Sit up and say hello."
+      3. A pilot put the bear back: "Standing all by yourself! Too big for a bear now."
+      4. A nurse wrapped it in a scarf: "They took your bear? This is a sort of hug."
+      5. A cellist tied a ribbon to its handle: "Lovely scarf. I know just the ribbon for it."
+      6. A chef took its scarf off: "A bow and a scarf? You're all knots."
+      7. A tourist laid it down to rest: "Fragile, it says. You're safer lying down."
+      8. A tailor untied its bow: "You'll never sleep with a bow in."
+      Everything is as it began.
+      """,
+  )
+}
+
+test "all the wishes work together" with scenarios {
+  expect_told(
+    "--seed 65 --for Glasgow --cast painter,child:ribbon,nun:umbrella --with bear,umbrella --laps 8",
+    """
+      A suitcase for Glasgow goes round and round in Malmo.
+      1. A child tied a ribbon to its handle: "Standing so nicely! You get a prize ribbon."
+      2. A painter gave it a bear: "Tied up like a present, and no present for you?"
+      3. A cleaner laid it down to rest: "Got your bear? Then it's bedtime."
+      4. A nun put an umbrella over it: "Lying out like that, you'll need some shade."
+      5. A guard untied its bow: "An umbrella and a bow? That's a lot to carry."
+      6. A pilot put the umbrella away: "A worn handle! You're too old to carry umbrellas."
+      7. A sailor put the bear back: "They took your umbrella! The bear will get wet."
+      8. A bride stood it upright: "Bear's on the shelf, so it's morning. Up you get."
+      Everything is as it began.
+      """,
+  )
+}
+
+test "a bad cast is refused, and so is one that no loop has room for" with scenarios {
+  eight = "pilot,child,cleaner,nurse,nun,sailor,chef,cellist"
+  with_tool(() => {
+    for people in ["nurse,astronaut", "''", "nurse,,nun", ":bear"] {
+      expect_refused("--seed 0 --cast {people} --words", ["--cast"], "chef, cellist")
+    }
+
+    for people in ["nurse:", "nurse:cake", "nurse:bear:hat"] {
+      expect_refused("--cast {people}", ["--cast"], "bear, sunglasses")
+    }
+
+    expect_refused("--cast nurse:hat,nurse:bear", ["--cast"], "once")
+    expect_refused("--cast nurse:hat,nun:hat", ["--cast"], "one for each thing")
+    expect_refused("--cast {eight} --laps 7", ["--cast", "--laps"], "at most 7")
+    expect_refused("--cast {eight},guard,bride", ["--cast"], "at most 9")
+    expect_refused("--with hat,scarf --cast nurse:bear", ["--with", "--cast"], "at most two")
+    expect_refused(
+      "--with ribbon --cast nun:hat,nurse:bear --laps 7",
+      ["--cast", "--laps"],
+      "8 or 9",
+    )
+    expect_refused(
+      "--seed 0 --with hat --cast nurse:bear --laps 7 --words",
+      ["--with", "--cast", "--laps"],
+      "8 or 9",
+    )
+  })
+}
+
+test "the help lists the strangers and the things" with scenarios {
+  with_tool(() => {
+    help = run_command("--help").stdout.words().list().join(" ")
+    expect help.contains(Role.all.map(role => role.name).join(", "))
+    expect help.contains("ribbon, scarf, hat, umbrella, flower, bear, sunglasses")
+  })
+}
+
+test "the ticket's present is saved, and is the same each time" with scenarios {
+  wished = `--seed 0 --for "São José dos Campos" --in "Newcastle upon Tyne" `
+    + "--cast cellist:bear,child:umbrella --laps 9"
+
+  with_tool(() => {
+    expect run_command("{wished} --out gift.svg") == CommandResult {}
+    saved = read_file("gift.svg") else panic("it was saved")
+    expect saved == run_command(wished).stdout
+    expect saved.contains("A cellist gave it a bear") and saved.contains("A child put an umbrella")
+
+    writing = Player(saved).marks_with("aria-label").map(mark => mark.1)
+    expect writing.any(words => words.starts_with("9. a "))
+    for words in [
+      "no. 0, to order",
+      "NEWCASTLE UPON TYNE",
+      "SÃO JOSÉ",
+      "DOS CAMPOS",
+      "Meanwhile, in São José dos Campos",
+      "Label says São José dos Campos.",
+      "This is Newcastle upon Tyne.",
+    ] {
+      expect writing.has(words)
+    }
   })
 }

@@ -1,11 +1,12 @@
 // What one seed's animation is about: who does what, why, and where.
 import random { Rng }
 import ./cast { Role }
+import ./casting
 import ./chain { Chain }
 import ./city
 import ./reasons
 import ./scene { Deed, Scene, Sign, Thing }
-import ./wishes { Wishes }
+import ./wishes { Part, Wishes }
 
 // One lap's encounter.
 pub data Visit { role: Role, found: Scene, seen: Sign, reason: Text, deed: Deed }
@@ -112,15 +113,26 @@ spec fn lends_all(visits: [Visit], things: [Thing]) -> Bool {
   }
 }
 
-// Casts a loop that the wishes allow.
-fn cast_to_order(kindnesses: Chain, roles: [Role], wished: Wishes) -> List<Visit> {
-  proved require kindnesses.is_loop() and wished.allow(kindnesses.deeds)
-  claim goes_round(result) and result.size == kindnesses.deeds.size
-  claim every lap, visit in result { visit.role == roles[lap] }
-  claim lends_all(result, wished.things)
+// Everyone who's named has a lap, and each giver is the first to take their gift from the rack.
+spec fn has_cast(visits: [Visit], parts: [Part]) -> Bool {
+  roles = visits.map(visit => visit.role)
+  deeds = visits.map(visit => visit.deed)
+  every part in parts { roles.has(part.role) and casting.gives(part, roles, deeds) }
+}
 
+// Casts a loop that the wishes allow, from the seed's queue and those who are wished for.
+fn cast_to_order(kindnesses: Chain, queue: [Role], wished: Wishes) -> List<Visit> {
+  proved require kindnesses.is_loop() and wished.allow(kindnesses.deeds)
+  proved require queue.all_distinct(role => role)
+  claim goes_round(result) and result.size == kindnesses.deeds.size
+  claim result.all_distinct(visit => visit.role)
+  claim if wished.cast.is_empty() { result.map(visit => visit.role) == queue[..result.size] }
+  claim lends_all(result, wished.things) and has_cast(result, wished.cast)
+
+  roles = casting.recast(queue[..kindnesses.deeds.size], kindnesses.deeds, wished)
   visits = cast_visits(kindnesses, roles)
   prove visits.map(visit => visit.deed) == kindnesses.deeds
+  prove visits.map(visit => visit.role) == roles
   visits
 }
 
@@ -138,8 +150,12 @@ pub fn Story.new(seed: u64, wished: Wishes = Wishes {}) -> Story {
   claim if wished.laps is some(laps) { result.visits.size == laps }
   claim lends_all(result.visits, wished.things)
 
-  // The strangers come in the seed's order, and nobody comes twice.
-  claim result.visits.map(visit => visit.role) == cast.queue(seed)[..result.visits.size]
+  // It has the strangers who are wished for, or else the seed's in order. Nobody comes twice.
+  claim has_cast(result.visits, wished.cast)
+  claim if wished.cast.is_empty() {
+    result.visits.map(visit => visit.role) == cast.queue(seed)[..result.visits.size]
+  }
+
   claim result.visits.all_distinct(visit => visit.role)
 
   var rng = random.new(seed)
@@ -156,23 +172,24 @@ pub fn Story.new(seed: u64, wished: Wishes = Wishes {}) -> Story {
   (own_right, own_wrong) = if rng.chance(0.5) { (one, other) } else { (other, one) }
   (right_city, wrong_city) = cities(own_right, own_wrong, wished)
 
-  is_to_order = best != own or right_city != own_right or wrong_city != own_wrong
-  Story {
-    seed,
-    right_city,
-    wrong_city,
-    visits: cast_to_order(loops[best], roles, wished),
-    is_to_order,
-  }
+  visits = cast_to_order(loops[best], roles, wished)
+  is_to_order = best != own
+    or visits.map(visit => visit.role) != roles[..visits.size]
+    or right_city != own_right
+    or wrong_city != own_wrong
+
+  Story { seed, right_city, wrong_city, visits, is_to_order }
 }
 
 pub spec fn share_people(one: [Visit], other: [Visit]) -> Bool {
   one.size == other.size and every lap in 0..one.size { one[lap].role == other[lap].role }
 }
 
-// Each seed has its own chain of people, as far as sixteen people allow.
-pub proof fn seeds_have_different_people(one: u64, other: u64) {
-  require share_people(Story(one).visits, Story(other).visits)
+// Unless a cast is wished for, each seed has its own chain of people, as far as sixteen people
+// allow.
+pub proof fn seeds_have_different_people(one: u64, other: u64, for_one: Wishes, for_other: Wishes) {
+  require for_one.cast.is_empty() and for_other.cast.is_empty()
+  require share_people(Story(one, for_one).visits, Story(other, for_other).visits)
 
   claim one % 57_657_600 == other % 57_657_600
 

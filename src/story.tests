@@ -70,3 +70,15 @@ test "otherwise the loop varies with the seed, which keeps its strangers and its
 
   expect chains.size >= 3
 }
+
+test "a cast changes a story only if it has to, and lengthens one that's too short for it" {
+  own = Story(0)
+  expect Story(0, Wishes { things: [:ribbon], cast: [Part { role: :child, gift: :ribbon }] }) == own
+
+  seven = Story(0, Wishes { cast: Role.all[9..].map(role => Part { role }) })
+  expect seven.is_to_order
+  expect seven.visits.map(visit => Visit { ..visit, role: :nun })
+    == own.visits.map(visit => Visit { ..visit, role: :nun })
+
+  expect Story(0, Wishes { cast: Role.all[7..].map(role => Part { role }) }).visits.size == 9
+}

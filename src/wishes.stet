@@ -1,18 +1,37 @@
 // What a user may ask of a story. Nothing here knows the seed, so no refusal can depend on it.
+import ./cast { Role }
 import ./chain { max_laps, min_laps }
 import ./city
 import ./scene { Deed, Thing }
 
+// A stranger who's wished for, and what they're to give.
+pub data Part { role: Role, gift: Thing? = none }
+
+fn are_same_city(right_city: Text?, wrong_city: Text?) -> Bool {
+  right_city is some(right) and wrong_city is some(wrong) and city.is_same(right, wrong)
+}
+
+fn Part.clashes(self, other: Part) -> Bool {
+  @role == other.role or (@gift is not none and @gift == other.gift)
+}
+
+// The things include the cast's gifts.
 pub data Wishes {
   right_city: Text? = none,
   wrong_city: Text? = none,
   things: List<Thing> = [],
   laps: Int? = none,
-} where not (right_city is some(right) and wrong_city is some(wrong) and city.is_same(right, wrong))
+  cast: List<Part> = [],
+}
+  where not are_same_city(right_city, wrong_city),
+    every i in 0..cast.size {
+      every j in 0..i { not cast[i].clashes(cast[j]) }
+    }
 
 // Whether a loop of these deeds has all that's wished of it.
 pub fn Wishes.allow(self, deeds: [Deed]) -> Bool {
   (@laps is none or @laps == deeds.size)
+    and @cast.size <= deeds.size
     and @things.all(thing => deeds.any(deed => deed.lends(thing)))
 }
 
@@ -22,6 +41,7 @@ pub data Request {
   wrong_city: List<Text> = [],
   things: List<Text> = [],
   laps: List<Text> = [],
+  cast: List<Text> = [],
 }
 
 // Each fault names its options, and says what would be accepted.
@@ -91,17 +111,57 @@ fn read_things(lists: [Text], edit faults: List<Text>) -> List<Thing> {
   things
 }
 
+fn read_part(item: Str, edit faults: List<Text>) -> Part? {
+  (name, after_colon) = item.cut(':')
+  gift = if after_colon is some(typed) { read_gift("--cast", typed, edit faults) } else { none }
+  if Role.from_name(name) is some(role) { return Part { role, gift } }
+
+  names = Role.all.map(role => role.name).join(", ")
+  faults.push("--cast has no stranger called \"{name}\". The strangers are {names}")
+  none
+}
+
+fn read_cast(lists: [Text], edit faults: List<Text>) -> List<Part> {
+  var parts = List<Part>()
+  for item in items(lists) {
+    part = read_part(item, edit faults) else continue
+    if parts.any(earlier => earlier.role == part.role) {
+      faults.push("--cast has {part.role.name} twice, and takes each stranger once")
+      continue
+    }
+
+    if part.gift is some(thing) and parts.any(earlier => earlier.gift == thing) {
+      faults.push("--cast has two givers of the {gift_name(thing)}, and takes one for each thing")
+    }
+
+    parts.push(part)
+  }
+
+  parts
+}
+
+fn check_room_for_cast(strangers: Int, laps: Int?, edit faults: List<Text>) {
+  if laps is some(count) and strangers > count {
+    faults.push("--cast has {strangers} strangers, and with --laps {count} takes at most {count}")
+  } else if strangers > max_laps {
+    faults.push("--cast has {strangers} strangers, and takes at most {max_laps}")
+  }
+}
+
 // Every loop has the ribbon, and no loop has room for more than two of the other things.
-fn check_room(things: [Thing], laps: Int?, edit faults: List<Text>) {
-  extras = things.count(thing => thing != :ribbon)
+fn check_room_for_things(listed: [Thing], given: [Thing], laps: Int?, edit faults: List<Text>) {
+  var options = List<Text>()
+  if listed.any(thing => thing != :ribbon) { options.push("--with") }
+  if given.any(thing => thing != :ribbon) { options.push("--cast") }
+
+  extras = gifts.count(thing => thing != :ribbon and (listed.has(thing) or given.has(thing)))
+  fault = "too many things in {options.join(" and ")}"
   if extras > 2 {
-    faults.push("too many things in --with: a story has at most two besides the ribbon")
+    faults.push("{fault}: a story has at most two besides the ribbon")
   }
 
   if extras > 1 and laps == 7 {
-    faults.push(
-      "too many things in --with for --laps 7: that has one besides the ribbon, and 8 or 9 have two"
-    )
+    faults.push("{fault} for --laps 7: that has one besides the ribbon, and 8 or 9 have two")
   }
 }
 
@@ -110,14 +170,18 @@ pub fn Request.wishes(self) -> Wishes {
   var faults = List<Text>()
   right_city = read_city("--for", @right_city, edit faults)
   wrong_city = read_city("--in", @wrong_city, edit faults)
-  if right_city is some(right) and wrong_city is some(wrong) and city.is_same(right, wrong) {
+  if are_same_city(right_city, wrong_city) {
     faults.push("--for and --in take two cities that differ in more than capitals and accents")
   }
 
-  things = read_things(@things, edit faults)
+  listed = read_things(@things, edit faults)
   laps = read_laps(@laps, edit faults)
-  check_room(things, laps, edit faults)
+  parts = read_cast(@cast, edit faults)
+  given = parts.filter_map(part => part.gift)
+  check_room_for_cast(parts.size, laps, edit faults)
+  check_room_for_things(listed, given, laps, edit faults)
 
   if not faults.is_empty() { fail Refusal { faults } }
-  Wishes { right_city, wrong_city, things, laps }
+  things = listed + given.filter(thing => not listed.has(thing))
+  Wishes { right_city, wrong_city, things, laps, cast: parts }
 }
