@@ -11,13 +11,10 @@ data Options {
   words: Bool,                    // tell the story in words, and don't draw it
   right_city: List<cli.AnyText>,  // where the suitcase should be
   wrong_city: List<cli.AnyText>,  // where it is
-  // lend these, as in bear,hat: ribbon, scarf, hat, umbrella, flower, bear, sunglasses
+  // have these lent, as in bear,hat
   things: List<cli.AnyText>,
-  laps: List<cli.AnyText>,  // 7, 8 or 9
-  // include these, as in nurse,cellist:bear, where the cellist gives the bear: pilot, child,
-  // cleaner, nurse, nun, sailor, chef, cellist, gardener, tailor, grandmother, bride, guard,
-  // climber, tourist, painter
-  cast: List<cli.AnyText>,
+  laps: List<cli.AnyText>,  // how long the story is: 7, 8 or 9
+  cast: List<cli.AnyText>,  // include these, as in nurse,cellist:bear (the cellist gives the bear)
 }
 
 Options is cli.Cli {
@@ -45,8 +42,20 @@ fn Options.request(self) -> Request {
 // A seed that the program picks is short, so that it's easy to copy.
 const random_seeds = 1_000_000
 
+fn print_help(usage: [LogLine]) {
+  // Wishes are declared as lists only so that a repeated one isn't silently dropped.
+  for line in usage { Console.print("{line}".trim_suffix(" (can be repeated)")) }
+  Console.print("things: {wishes.gift_names()}")
+  Console.print("strangers: {wishes.stranger_names()}")
+}
+
 fn main() -> u8 {
-  options = cli.read<Options>("suitcase") catch e { return cli.report(e) }
+  options = cli.read<Options>("suitcase", prints_help: false) catch e {
+    if e.reason is not :help { return cli.report(e) }
+    print_help(e.help)
+    return 0
+  }
+
   wished = options.request().wishes() catch refusal {
     for fault in refusal.faults { io.print_error("suitcase: {fault}") }
     return 2

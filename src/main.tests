@@ -308,6 +308,7 @@ test "a bad cast is refused, and so is one that no loop has room for" with scena
 test "the help lists the strangers and the things" with scenarios {
   with_tool(() => {
     help = run_command("--help").stdout.words().list().join(" ")
+    expect help.contains("--for CITY") and not help.contains("repeated")
     expect help.contains(Role.all.map(role => role.name).join(", "))
     expect help.contains("ribbon, scarf, hat, umbrella, flower, bear, sunglasses")
   })

@@ -89,11 +89,14 @@ fn gift_name(thing: Thing) -> Text {
   if thing == :glasses { "sunglasses" } else { thing.name }
 }
 
+pub fn gift_names() -> Text { gifts.map(gift_name).join(", ") }
+
+pub fn stranger_names() -> Text { Role.all.map(role => role.name).join(", ") }
+
 fn read_gift(option: Str, name: Str, edit faults: List<Text>) -> Thing? {
   if gifts.first_where(thing => gift_name(thing) == name) is some(thing) { return thing }
 
-  names = gifts.map(gift_name).join(", ")
-  faults.push("{option} has no thing called \"{name}\". The things are {names}")
+  faults.push("{option} has no thing called \"{name}\". The things are {gift_names()}")
   none
 }
 
@@ -116,8 +119,7 @@ fn read_part(item: Str, edit faults: List<Text>) -> Part? {
   gift = if after_colon is some(typed) { read_gift("--cast", typed, edit faults) } else { none }
   if Role.from_name(name) is some(role) { return Part { role, gift } }
 
-  names = Role.all.map(role => role.name).join(", ")
-  faults.push("--cast has no stranger called \"{name}\". The strangers are {names}")
+  faults.push("--cast has no stranger called \"{name}\". The strangers are {stranger_names()}")
   none
 }
 
