@@ -1,9 +1,9 @@
 import unicode
-import ./luggage
+import ./luggage { Luggage }
 import ./pencil
 import ./player { Drawn, bounds }
 import ./scene { Scene }
-import ./screenings { Region, Screening, region, screenings, screenings_of }
+import ./screenings { Region, Screening, present, region, screenings, screenings_of }
 import ./story { Visit }
 import ./track
 
@@ -117,6 +117,12 @@ test "a long name is written in full, inside the sign, the label, the inset and 
     expect 924.0 < writing.low.x and writing.high.x < 1276.0
     expect 60.0 < writing.low.y and writing.high.y < 105.0
   }
+}
+
+test "a story made to order has the seed's own luggage" {
+  (ordered, own) = (Screening(present()), Screening(Story(0)))
+  look = Luggage { ..own.look(), address: ordered.story.right_city }
+  expect ordered.copies(look.body(), :hall).size == 1
 }
 
 test "in the file, nothing in view jumps or fades as the loop starts again" {

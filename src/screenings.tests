@@ -12,6 +12,7 @@ import ./puppet
 import ./scene { Deed, Sign, Spot }
 import ./showings
 import ./story { Story, Visit }
+import ./wishes { Request }
 
 pub data Screening { story: Story, film: Film, player: Player }
 
@@ -42,10 +43,23 @@ fn features(visit: Visit) -> List<Feature> {
   [:doing(posture, visit.deed), :noticing(posture, visit.seen), :acting(visit.role)]
 }
 
-// Some seeds' own stories, and then enough others to have every role, and every deed and sign in
-// each of the suitcase's postures.
+// A story that's made to order in every way.
+pub fn present() -> Story {
+  request = Request {
+    right_city: ["São José dos Campos"],
+    wrong_city: ["Newcastle upon Tyne"],
+    laps: ["9"],
+    cast: ["cellist:bear,child:umbrella"],
+  }
+
+  Story(0, request.wishes() catch _ { panic("these wishes can be granted") })
+}
+
+// Some seeds' own stories, one that's made to order, and then enough others to have every role, and
+// every deed and sign in each of the suitcase's postures.
 pub fn screenings(watch: fn(Screening)) {
   for seed in [0, 1, 2, u64.max_value()] { watch(Screening(Story(seed))) }
+  watch(Screening(present()))
   screenings_of(features, watch)
 }
 

@@ -6,6 +6,12 @@ import subprocess
 import xml.etree.ElementTree as tree
 
 SEEDS = [*range(12), 2**32, 2**64 - 1]
+# The most that can be wished for.
+WISHES = [
+    "--for", "Å-WWWWWWWWWWWWWWWWWÇ", "--in", "St. John's-upon-Tyné", "--with", "ribbon,hat,bear",
+    "--cast", "chef:hat,child:bear,nun:ribbon,pilot,guard,bride,tailor,nurse,grandmother",
+]
+RUNS = [["--seed", str(seed)] for seed in SEEDS] + [["--seed", str(2**64 - 1), *WISHES]]
 ELEMENTS = {
     "svg", "title", "desc", "defs", "style", "pattern", "linearGradient", "stop", "clipPath",
     "g", "use", "rect", "circle", "path", "polyline", "animate", "animateTransform",
@@ -45,9 +51,9 @@ def check_loops(parents):
     assert periods and all(loop % period == 0 for period in periods)
 
 
-for seed in SEEDS:
-    print("seed", seed)
-    source = subprocess.check_output([os.environ["PROGRAM"], "--seed", str(seed)], text=True)
+for arguments in RUNS:
+    print(ascii(arguments))
+    source = subprocess.check_output([os.environ["PROGRAM"], *arguments], encoding="utf-8")
     root = tree.fromstring(source)
     elements = list(root.iter())
     check_stands_alone(source, elements)
