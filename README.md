@@ -15,6 +15,26 @@ Seed 0 begins with the pilot, the child, the cleaner and the nurse. A seed is an
 2^64 - 1. A loop lasts two minutes or so, and its file is about 1 MB. The exit code is 2 for a bad
 option, and 1 if the file can't be saved.
 
+## Stories to order
+
+    tmp/main --for "São José dos Campos" --in "Newcastle upon Tyne" \
+      --cast cellist:bear,child:umbrella --laps 9 --out tmp/gift.svg
+
+Wishes work together, for pictures and words, with or without a seed.
+- `--for CITY` is where the suitcase should be, and `--in CITY` where it is. A name has up to 20
+  characters, and begins and ends with a letter. It may have spaces, hyphens, apostrophes, full
+  stops, a to z and àáâãäåçèéêëìíîïñòóôõöøùúûü, in either case. Names that differ only in capitals
+  or accents are the same city. One that isn't given is the seed's own, or the seed's other city if
+  both would then be the same.
+- `--with bear,hat` has each of those lent at some point.
+- `--laps N` is 7, 8 or 9.
+- `--cast nurse,cellist:bear` puts those strangers in the story, and makes the cellist the first to
+  take the bear from the rack. `--help` lists the strangers and the things.
+
+A story has room for one stranger a lap, and for two things besides the ribbon, or one in seven laps.
+Wishes that can't be granted are refused, whatever the seed. If they change the story or a city, the
+line under the title reads "no. N, to order". Otherwise the output is the seed's own.
+
 ## What's proved
 For any story that the program returns:
 - Each stranger finds things just as the last one left them, and the first finds them as the last
@@ -24,9 +44,13 @@ For any story that the program returns:
 - What each stranger notices is the mark of the last kindness, which is in view and wasn't before.
   "In view" is by the story's own rules (`Scene.shows`). Their reason is the one that's on file for
   answering that mark as they do.
-- It has seven to nine laps, no stranger comes twice, and its two cities differ.
-- Another seed's story has a different chain of people, unless the two seeds differ by a multiple
-  of 57,657,600.
+- It has seven to nine laps, no stranger comes twice, and its two cities differ. That a seed's own
+  two differ is checked on every call.
+- It grants the wishes that were read from the command line: the cities, the length, each thing
+  lent, each named stranger, and each giver on the first lap that lends their gift. Reading the
+  wishes, and finding that lap, are only tested.
+- Without `--cast`, another seed's story has a different chain of people, unless the two seeds
+  differ by a multiple of 57,657,600.
 
 The keys chosen for an animation are proved to span the whole loop, to go forward in time, to have
 the values of their own ticks, and to end with the value that they began with.
@@ -37,6 +61,9 @@ reason mean.
 ## What's only tested
 - **The story.** There is one for each seed that was tried. In all 1,697 possible loops the lost
   property starts on the rack, the ribbon is used, and no kindness or arrangement comes twice.
+- **The wishes.** Every set of things, with every length and with casts of six to ten, is refused
+  just when no loop has room for it. Examples test the other refusals, who makes way for the cast,
+  that a story which already fits is kept, that the luggage is the seed's, and the words "to order".
 - **The film,** in every loop, and with every stranger in every kind of encounter, though not with
   every cast. It follows the story, its last frame is its first, nothing jumps, and nothing moves
   without a hand on it, apart from the belt's carrying and the suitcase's shivering. What's lent is
@@ -53,6 +80,8 @@ reason mean.
   - At every tick the suitcase and each thing are where the film has them. So is the stranger's
     hand, whenever it's at work.
   - The bubble holds the reason until the kindness is done, and then the farewell.
+  - A bubble's tail is clear of every hat and of the umbrella. This is tried with every stranger and
+    deed, in each posture, and with the hat and the umbrella in each of their places.
   - The ring is in view, and round what's noticed. More than three quarters of that is in view, or
     half if it's the whole suitcase. This is tried in every arrangement in which it can be noticed,
     and past every stranger.
@@ -61,6 +90,9 @@ reason mean.
     comes to it or after the rubber has passed.
   - The hall names the wrong city, and the label and the inset the right one. The owner reaches for
     the gap. Nothing jumps at the seam.
+  - A sample of long and accented names is written in full, inside the sign, the label, the inset
+    and the margin. With the seeds' own cities, nothing that's lent covers the label's writing but
+    the blanket, in any arrangement.
 - **A picked seed.** Words and pictures both tell it, printed or saved, and it makes the same story
   again.
 - **The built program's files,** for a few seeds. They're well formed, refer to nothing outside
@@ -72,6 +104,8 @@ only checked by eye.
 ## Where things are
 All of these are in src/.
 - The story: `scene` (what can change), `reasons` (why), `chain` (the loops), `cast` and `story`.
+- The wishes: `wishes` reads or refuses them, `city` has the rules for names, and `casting` makes
+  room for the cast.
 - The timing: `film` acts the story out in ticks, and `notes` and `observer` write it up.
 - The picture: `page` puts together `hall`, `carousel`, `action`, `margin` and `inset`, which draw
   with `pencil` and `handwriting`, and animate with `track`.
