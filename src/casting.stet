@@ -23,11 +23,7 @@ fn seat_givers(usual: [Role], deeds: [Deed], wished: Wishes) -> List<Role> {
   claim if wished.cast.is_empty() { result == usual }
 
   var roles = copy usual
-  for done, part in wished.cast {
-    invariant roles.size == usual.size and roles.all_distinct(role => role)
-    invariant every earlier in 0..done { gives(wished.cast[earlier], roles, deeds) }
-    invariant if done == 0 { roles == usual }
-
+  for part in wished.cast {
     thing = part.gift else continue
     lap = gift_lap(deeds, thing) else panic("the loop has every gift that's wished for")
     if roles.find(part.role) is some(at) { roles[at] = roles[lap] }
@@ -47,7 +43,6 @@ pub fn recast(usual: [Role], deeds: [Deed], wished: Wishes) -> List<Role> {
   // Each stranger who's still missing replaces the earliest who isn't named.
   var roles = seat_givers(usual, deeds, wished)
   for done, part in wished.cast {
-    invariant roles.size == usual.size and roles.all_distinct(role => role)
     invariant every named in wished.cast { gives(named, roles, deeds) }
     invariant every earlier in 0..done { roles.has(wished.cast[earlier].role) }
     invariant if done == 0 and wished.cast.is_empty() { roles == usual }

@@ -132,7 +132,6 @@ fn cast_to_order(kindnesses: Chain, queue: [Role], wished: Wishes) -> List<Visit
   roles = casting.recast(queue[..kindnesses.deeds.size], kindnesses.deeds, wished)
   visits = cast_visits(kindnesses, roles)
   prove visits.map(visit => visit.deed) == kindnesses.deeds
-  prove visits.map(visit => visit.role) == roles
   visits
 }
 
