@@ -1,11 +1,7 @@
 # Notes
 
 ## Open questions
-- Is `--for Malmö` a change, when the seed's own city is Malmo? They're the same city, but the name
-  is written as typed, so the seed alone wouldn't make that file. For now it's marked "to order".
-- What should a repeated option do? Keeping only the last would drop a wish. For now repeated `--with`
-  or `--cast` lists are read as one list, and two different values of `--for`, `--in` or `--laps` are
-  refused.
+None.
 
 ## What must always hold
 1. The loop has no seam. The last moment is the first, down to the last ribbon.
@@ -17,12 +13,16 @@
    a lap's notes or sketch can be seen, however faintly, before that lap's kindness is done.
 5. Every seed from 0 to 2^64 - 1 is accepted, so that a timestamp will do as one. Without `--cast`,
    two seeds may share their people only if they differ by a multiple of 57,657,600, and README.md
-   gives that limit. The same seed and wishes always make the same file.
+   gives that limit. The same seed, wishes and `--seconds` always make the same file.
 6. The file plays by itself, with no script, no font and no other file.
 7. Any story that's shown, in words or as a picture, comes from a seed that the user gave or is told.
 8. Every wish is granted, or the run is refused. Whether it's refused never depends on the seed.
 9. A story made to order keeps every rule of the others: no seam, a reason that you can see for each
    kindness, nobody twice, and true notes.
+10. With `--seconds N`, the loop lasts exactly N seconds, whatever the seed and wishes. The whole page
+    plays faster or slower, with nothing cut and no pause added, and every rule above still holds.
+11. `--seconds` never changes the story, the cities, the luggage, the words or the line under the
+    title. Without it, or if the loop lasts that long anyway, the file is the seed's and wishes' own.
 
 ## Other rules
 - The pilot, the child, the cleaner and the nurse are one possible chain, and needn't be in the
@@ -35,7 +35,7 @@
 - The suitcase shivers under the air vent whenever it hasn't got the scarf. The last note is always
   "Subject seems cold."
 - A lap is timed from when one stranger lets the suitcase go until the next one does. Tilt is
-  measured from upright.
+  measured from upright. With `--seconds`, the notes give the time that the lap takes as it's played.
 - The observer rubs the notes out at the end of the loop. Each line and sketch is plain squared
   paper from when the rubber has passed over it until the pencil writes it again, and also when the
   file is first opened. The heading and the lines under it stay.
@@ -54,6 +54,9 @@
 - The seed's strangers come in their usual order. Then each giver takes the lap of their gift, by a
   swap if they're already in the story, and otherwise in place of its stranger. Then each named
   stranger who's still missing, in the list's order, replaces the earliest who isn't named.
+- A city is written as it's typed, so `--for Malmö` is "to order" when the seed's own city is Malmo.
+- Repeated `--with` or `--cast` lists are joined. Two different values of `--for`, `--in`, `--laps` or
+  `--seconds` are refused. They're compared as typed, so 90 and 090 differ.
 - A refusal has a line for each fault, which names its options and says what would be accepted.
 - The ribbon on the strap doesn't cover the city on the label.
 - A bubble's tail stops short of any hat and of the umbrella, and the bubble sits higher if that
