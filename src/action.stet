@@ -12,7 +12,7 @@ import ./puppet { Puppet }
 import ./scene { Spot, Thing }
 import ./signs
 import ./story { Visit }
-import ./track
+import ./track { Tempo }
 
 // How far the strap's loose end hangs down. The ribbon draws it up as it's tied.
 fn strap_angle(frame: Frame) -> F64 {
@@ -20,40 +20,40 @@ fn strap_angle(frame: Frame) -> F64 {
   luggage.strap_droop * if ribbon.spot == :ribbon_on_strap { 1.0 - ribbon.unfolded } else { 1.0 }
 }
 
-pub fn suitcase(look: Luggage, frames: [Frame]) -> Html {
-  strap = placed(track.turned(luggage.strap_end(), frames.map(strap_angle)), luggage.strap_pivot)
+pub fn suitcase(look: Luggage, frames: [Frame], tempo: Tempo) -> Html {
+  strap = placed(tempo.turned(luggage.strap_end(), frames.map(strap_angle)), luggage.strap_pivot)
   shadow = shade("-60,0 -36,-5 0,-6 36,-5 60,0 36,5 0,6 -36,5 z", :graphite, 0.3)
-  shivers = track.faded(luggage.shivers(), frames.map(frame => frame.shiver))
+  shivers = tempo.faded(luggage.shivers(), frames.map(frame => frame.shiver))
   Html.join([
-    track.following(Html.join([shadow, shivers]), frames.map(frame => frame.ground)),
-    track.following(Html.join([look.body(), strap]), frames.map(frame => frame.suitcase())),
+    tempo.following(Html.join([shadow, shivers]), frames.map(frame => frame.ground)),
+    tempo.following(Html.join([look.body(), strap]), frames.map(frame => frame.suitcase())),
   ])
 }
 
 // Shows as much of a soft part as `shares` says. An umbrella's canopy only changes in width.
-fn gathered(part: Html, thing: Thing, shares: [F64]) -> Html {
-  track.scaled(
+fn gathered(part: Html, thing: Thing, shares: [F64], tempo: Tempo) -> Html {
+  tempo.scaled(
     part,
     shares.map(share => point(share, if thing == :umbrella { 1.0 } else { share })),
   )
 }
 
 // Each thing is drawn once and moved about, so there's only ever one ribbon.
-pub fn prop(thing: Thing, frames: [Frame]) -> Html {
+pub fn prop(thing: Thing, frames: [Frame], tempo: Tempo) -> Html {
   states = frames.map(frame => frame.prop(thing))
   var parts = props.rigid_part(thing)
   if props.folded_part(thing) is some(part) {
-    parts.add(gathered(part, thing, states.map(state => 1.0 - state.unfolded)))
+    parts.add(gathered(part, thing, states.map(state => 1.0 - state.unfolded), tempo))
   }
 
   for spot in Spot.all {
     if states.any(state => state.spot == spot) and props.unfolded_part(spot) is some(part) {
       shares = states.map(state => if state.spot == spot { state.unfolded } else { 0.0 })
-      parts.add(gathered(part, thing, shares))
+      parts.add(gathered(part, thing, shares, tempo))
     }
   }
 
-  "<g id='the-{thing.name}'>{track.following(parts, states.map(state => state.placement))}</g>"
+  "<g id='the-{thing.name}'>{tempo.following(parts, states.map(state => state.placement))}</g>"
 }
 
 const speech_size = 0.9
@@ -139,7 +139,7 @@ fn ring(visit: Visit, looking: Frame, size: F64) -> Html {
 
 // One stranger, who waits off the page during the other laps.
 pub fn stranger(lap: Int, visit: Visit, whole: Film, edit rng: Rng) -> Html {
-  offstage = whole.frames[0].offstage()
+  (offstage, tempo) = (whole.frames[0].offstage(), whole.tempo)
   frames = whole.frames.map(frame => if frame.lap == lap { frame } else { offstage })
   clothes = costume.of(visit.role)
   size = clothes.size
@@ -149,14 +149,14 @@ pub fn stranger(lap: Int, visit: Visit, whole: Film, edit rng: Rng) -> Html {
   farewell_tip = tail_tip(clothes, frames.filter(frame => frame.parting > 0.0))
   captions = Html.join([
     write_centred("{lap + 1}. a {visit.role.name}", point(0.0, film.floor + 38.0), 0.85),
-    track.faded(bubble(visit.reason, reason_tip), frames.map(frame => frame.explaining)),
-    track.faded(bubble(visit.role.farewell, farewell_tip), frames.map(frame => frame.parting)),
+    tempo.faded(bubble(visit.reason, reason_tip), frames.map(frame => frame.explaining)),
+    tempo.faded(bubble(visit.role.farewell, farewell_tip), frames.map(frame => frame.parting)),
   ])
 
   noticed = ring(visit, whole.frames[whole.timings[lap].begins], size)
   Html.join([
-    placed(person.animate(frames.map(frame => frame.pose)), point(0.0, film.floor)),
-    track.faded(noticed, frames.map(frame => frame.noticing)),
-    track.moved(captions, frames.map(frame => point(frame.pose.x, 0.0))),
+    placed(person.animate(frames.map(frame => frame.pose), tempo), point(0.0, film.floor)),
+    tempo.faded(noticed, frames.map(frame => frame.noticing)),
+    tempo.moved(captions, frames.map(frame => point(frame.pose.x, 0.0))),
   ])
 }

@@ -243,7 +243,8 @@ fn clip(visits: [Visit], lap: Int) -> Film {
     if frame.lap == lap and frame.explaining + frame.parting > 0.0 { frames.push(frame) }
   }
 
-  Film { frames, timings: whole.timings.map(_ => Timing { begins: 0, released: 0 }) }
+  timings = whole.timings.map(_ => Timing { begins: 0, released: 0 })
+  Film { frames, timings, tempo: whole.tempo }
 }
 
 test "no bubble's tail ever meets a hat or the umbrella, and no bubble meets the sign or the inset" {
@@ -254,8 +255,8 @@ test "no bubble's tail ever meets a hat or the umbrella, and no bubble meets the
       recast[lap].role = role
       part = clip(recast, lap)
       drawing = Html.join([
-        prop(:umbrella, part.frames),
-        prop(:hat, part.frames),
+        prop(:umbrella, part.frames, part.tempo),
+        prop(:hat, part.frames, part.tempo),
         stranger(lap, recast[lap], part, edit rng),
       ])
 

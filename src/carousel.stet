@@ -3,7 +3,7 @@ import markup
 import math { pi }
 import ./geometry { Placement, Point, mix, number, point }
 import ./pencil { Colour, line, shade, shape }
-import ./track
+import ./track { Tempo }
 
 // Lengths along the floor. On the page, depth is foreshortened.
 const half_straight = 132.0
@@ -84,7 +84,7 @@ pub fn body(colour: Colour) -> Html {
 }
 
 // The slats are the dashes of one wide line, which slides along itself by a slat at a time.
-pub fn running() -> Html {
+pub fn running(tempo: Tempo) -> Html {
   slat = speed * F64(ticks_per_slat)
   straight = 2.0 * half_straight
   turn = "a{radius} {radius} 0 0 1 0"
@@ -92,7 +92,7 @@ pub fn running() -> Html {
     "M{half_straight} {radius}h-{straight}{turn}-{2.0 * radius}h{straight}{turn} {2.0 * radius}"
   """
     {body(:steel)}
-    <path transform='translate({centre.text()}) scale(1 {foreshortening})' d='{route}' stroke-width='{2.0 * half_belt - 4.0}' stroke-linecap='butt' stroke-dasharray='1.5 {number(slat - 1.5, 3)}' opacity='.55'>{track.sliding_dashes(slat, ticks_per_slat)}</path>
+    <path transform='translate({centre.text()}) scale(1 {foreshortening})' d='{route}' stroke-width='{2.0 * half_belt - 4.0}' stroke-linecap='butt' stroke-dasharray='1.5 {number(slat - 1.5, 3)}' opacity='.55'>{tempo.sliding_dashes(slat, ticks_per_slat)}</path>
     """
 }
 

@@ -12,6 +12,7 @@ import ./props
 import ./scene { Deed, Spot, Thing }
 import ./signs
 import ./story { Visit }
+import ./track { Tempo }
 
 // The line that strangers walk along, and a place on it that's off the page.
 pub const floor = 738.0
@@ -52,7 +53,7 @@ pub fn Frame.prop(self, thing: Thing) -> Prop { @props[slot(thing)] }
 pub data Timing { begins: Int, released: Int }
 
 // The frame after the last is the first.
-pub data Film { frames: List<Frame>, timings: List<Timing> }
+pub data Film { frames: List<Frame>, timings: List<Timing>, tempo: Tempo }
 
 // The suitcase is caught this far along the belt. It slides to a stop on the ledge, and later takes
 // as long to pick up speed, so between them it loses the time of one slide.
@@ -356,5 +357,5 @@ pub fn Film.new(visits: [Visit]) -> Film {
   }
 
   director.wait((-director.frames.size).floor_mod(carousel.ticks_per_slat))
-  Film { frames: take director.frames, timings }
+  Film { frames: take director.frames, timings, tempo: track.usual_tempo }
 }

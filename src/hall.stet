@@ -5,7 +5,7 @@ import ./carousel
 import ./geometry { point }
 import ./handwriting { write, write_centred }
 import ./pencil { box, line, shade, shape }
-import ./track
+import ./track { Tempo }
 
 fn sign(city: Str) -> Html {
   name = unicode.upper(city)
@@ -30,7 +30,7 @@ fn window() -> Html {
 }
 
 // The air vent, whose draught is why an uncovered suitcase shivers on the back straight.
-fn vent() -> Html {
+fn vent(tempo: Tempo) -> Html {
   slats = List.filled_by(4, i => "410,{184 + 8 * i} 502,{184 + 8 * i}").join("|")
   draught = Html.join([
     line("418,226 408,256 412,290 396,336|446,226 441,262 448,300 440,352", :sky, 2.0),
@@ -41,12 +41,12 @@ fn vent() -> Html {
     box(402.0, 175.0, 108.0, 42.0, :steel),
     line(slats),
     write("air con.", point(520.0, 203.0), 0.7),
-    "<g stroke-dasharray='11 5'>{track.sliding_dashes(16.0, carousel.ticks_per_slat)}{draught}</g>",
+    "<g stroke-dasharray='11 5'>{tempo.sliding_dashes(16.0, carousel.ticks_per_slat)}{draught}</g>",
   ])
 }
 
-pub fn backdrop(city: Str) -> Html {
-  Html.join([line("44,414 300,415 600,413 904,415", width: 0.9), sign(city), window(), vent()])
+pub fn backdrop(city: Str, tempo: Tempo) -> Html {
+  Html.join([line("44,414 300,415 600,413 904,415", width: 0.9), sign(city), window(), vent(tempo)])
 }
 
 // The observer's label for the carousel, which goes on its island.

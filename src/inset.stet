@@ -9,7 +9,6 @@ import ./handwriting { write }
 import ./luggage { Luggage }
 import ./pencil { Colour, box, line, oval, placed, shade, shape }
 import ./puppet { Puppet }
-import ./track
 
 // The inset is drawn at the main picture's size and place, and then shrunk onto its card.
 const owner_x = 350.0
@@ -80,11 +79,13 @@ pub fn draw(city: Str, look: Luggage, whole: Film, number: Int, skin: Colour) ->
   var hall = carousel.body(:straw)
   for i, bag in others + [gap(look.colour)] {
     ahead = spacing * F64(i + 1)
-    hall.add(track.following(bag, distances.map(distance => carousel.place(distance + ahead))))
+    hall.add(
+      whole.tempo.following(bag, distances.map(distance => carousel.place(distance + ahead)))
+    )
   }
 
   owner = Puppet { number, costume: costume.owner(look.colour), skin }
-  hall.add(placed(owner.animate(distances.map(owner_pose)), point(0.0, film.floor)))
+  hall.add(placed(owner.animate(distances.map(owner_pose), whole.tempo), point(0.0, film.floor)))
 
   shrunk = placed(hall, point(-90.0, -91.0), scale: 0.405)
   caption = "Meanwhile, in {city}"

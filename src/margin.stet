@@ -8,7 +8,7 @@ import ./pencil { Colour, line, placed, shape }
 import ./props
 import ./scene { Scene }
 import ./story { Story }
-import ./track
+import ./track { Tempo }
 
 // The suitcase as a stranger left it, standing on the origin.
 fn sketch(scene: Scene) -> Html {
@@ -31,7 +31,7 @@ fn sketch(scene: Scene) -> Html {
 
 // An entry is uncovered from left to right as the pencil goes along it, and fades to nothing as the
 // rubber passes over it.
-fn entry(id: Int, margin: Margin, story: Story) -> Html {
+fn entry(id: Int, margin: Margin, story: Story, tempo: Tempo) -> Html {
   item = margin.entries[id]
   drawing = match item.content {
     :words(text, size) => write(text, item.start, size)
@@ -57,7 +57,7 @@ fn entry(id: Int, margin: Margin, story: Story) -> Html {
 
   ink = List.filled_by(margin.ticks, tick => margin.ink(item, tick))
   written: Html = "<g clip-path='url(#written{id})'>{drawing}</g>"
-  "<clipPath id='written{id}'>{track.jointed(uncovered)}</clipPath>{track.faded(written, ink)}"
+  "<clipPath id='written{id}'>{tempo.jointed(uncovered)}</clipPath>{tempo.faded(written, ink)}"
 }
 
 // The pencil lies along the x axis, with its middle at the origin and its point to the left.
@@ -72,9 +72,9 @@ fn stub() -> Html {
 }
 
 // The observer's hand, with the end of the pencil at the origin.
-fn hand(margin: Margin, skin: Colour) -> Html {
+fn hand(margin: Margin, skin: Colour, tempo: Tempo) -> Html {
   hands = margin.hands()
-  turning = track.turned(stub(), hands.map(each_tick => -52.0 + 180.0 * each_tick.reversal))
+  turning = tempo.turned(stub(), hands.map(each_tick => -52.0 + 180.0 * each_tick.reversal))
   drawing = Html.join([
     shape("26,-12 34,-30 70,-52 104,-38 132,-2! 116,34! 84,26 56,20 52,8! 38,4 38,-6! z", skin),
     line("38,-6 58,-14|52,8 70,0", width: 1.0),
@@ -85,7 +85,7 @@ fn hand(margin: Margin, skin: Colour) -> Html {
     line("152,-5 126,51|160,-2 134,55", width: 0.9),
   ])
 
-  track.moved(drawing, hands.map(each_tick => each_tick.at))
+  tempo.moved(drawing, hands.map(each_tick => each_tick.at))
 }
 
 // The two lines above the last of the heading. If the cities need a line each, the three close up.
@@ -104,7 +104,7 @@ fn particulars(story: Story, left: F64) -> Html {
   )
 }
 
-pub fn draw(story: Story, look: Luggage, margin: Margin, skin: Colour) -> Html {
+pub fn draw(story: Story, look: Luggage, margin: Margin, skin: Colour, tempo: Tempo) -> Html {
   left = observer.sketch_left + 10.0
   heading = Html.join([
     write("Observations", point(left, 38.0), 1.1),
@@ -113,8 +113,8 @@ pub fn draw(story: Story, look: Luggage, margin: Margin, skin: Colour) -> Html {
     write("One dent. One wheel missing.", point(left, 116.0), 0.76),
   ])
 
-  entries = List.filled_by(margin.entries.size, id => entry(id, margin, story))
-  "<defs><g id='sketched'>{look.body()}</g></defs>{heading}{entries}{hand(margin, skin)}"
+  entries = List.filled_by(margin.entries.size, id => entry(id, margin, story, tempo))
+  "<defs><g id='sketched'>{look.body()}</g></defs>{heading}{entries}{hand(margin, skin, tempo)}"
 }
 
 test "a sketch has only what has been lent" {

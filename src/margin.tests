@@ -189,7 +189,8 @@ test "a first sketch with an umbrella doesn't cover the heading" {
 fn extent(id: Int, margin: Margin, story: Story) -> Bounds {
   var rng = random.new(0)
   body = Luggage(story.right_city, edit rng).body()
-  drawing: Html = "<defs><g id='sketched'>{body}</g></defs>{entry(id, margin, story)}"
+  jotting = entry(id, margin, story, track.usual_tempo)
+  drawing: Html = "<defs><g id='sketched'>{body}</g></defs>{jotting}"
   player = Player(drawing.text())
   outline = player.marks_with("d").flat_map(mark => player.outline(mark.0, 0))
   bounds(outline.map(at => at.minus(margin.entries[id].start)))

@@ -3,7 +3,6 @@ import ./film { Film }
 import ./geometry { number }
 import ./scene { Deed }
 import ./story { Visit }
-import ./track
 
 pub const last_words = "Subject seems cold."
 
@@ -66,7 +65,8 @@ table remarks(deed: Deed) -> (Str, Str) {
 // A lap runs from when one stranger lets the suitcase go until the next one does.
 fn lap_seconds(film: Film, lap: Int) -> F64 {
   previous = film.timings[(lap - 1).floor_mod(film.timings.size)]
-  track.seconds((film.timings[lap].released - previous.released).floor_mod(film.frames.size))
+  ticks = (film.timings[lap].released - previous.released).floor_mod(film.frames.size)
+  film.tempo.seconds_for(ticks)
 }
 
 fn rough_measure(lap: Int, seconds: Str, is_lying: Bool) -> Text {

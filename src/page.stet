@@ -82,19 +82,20 @@ fn picture(story: Story) -> List<Html> {
   var layers: List<Html> = [
     tea_stain(edit rng),
     heading(story),
-    hall.backdrop(story.wrong_city),
-    carousel.running(),
+    hall.backdrop(story.wrong_city, film.tempo),
+    carousel.running(film.tempo),
     hall.caption(),
     hall.rack(),
-    action.suitcase(look, film.frames),
+    action.suitcase(look, film.frames, film.tempo),
   ]
 
-  for thing in props.all { layers.push(action.prop(thing, film.frames)) }
+  for thing in props.all { layers.push(action.prop(thing, film.frames, film.tempo)) }
   for lap, visit in story.visits { layers.push(action.stranger(lap, visit, film, edit rng)) }
   layers.push(
     inset.draw(story.right_city, look, film, story.visits.size, puppet.any_skin(edit rng))
   )
-  layers.push(margin.draw(story, look, Margin(story.visits, film), puppet.any_skin(edit rng)))
+  notes = Margin(story.visits, film)
+  layers.push(margin.draw(story, look, notes, puppet.any_skin(edit rng), film.tempo))
   layers.push(grain(edit rng))
   layers
 }

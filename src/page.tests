@@ -159,7 +159,7 @@ test "the lost property starts on a rack, and the suitcase rides a carousel past
     expect player.outline(resting, 0).any(at => rack.any(wood => wood.distance(at) < 2.0))
   }
 
-  belt = bounds(player.outline(screening.only(carousel.running()), 0))
+  belt = bounds(player.outline(screening.only(carousel.running(screening.film.tempo)), 0))
   for frame in screening.film.frames {
     at = frame.ground.at
     expect belt.low.x < at.x < belt.high.x and belt.low.y < at.y < belt.high.y

@@ -5,7 +5,7 @@ import ./costume { Costume }
 import ./figure { Limb, Pose }
 import ./geometry { Point, point }
 import ./pencil { Colour, dot, line, oval, placed, shade, shape }
-import ./track
+import ./track { Tempo }
 
 pub fn any_skin(edit rng: Rng) -> Colour {
   skins: List<Colour> = [:peach, :peach, :tan, :brown]
@@ -34,16 +34,16 @@ fn Puppet.head(self) -> Html {
 pub fn hand(skin: Colour) -> Html { oval(0.0, 0.0, 9.0, 8.5, skin) }
 
 // A sleeve or a trouser leg is one line drawn twice: wide in pencil, then narrower in colour.
-fn limb(id: Int, poses: [Limb], colour: Colour, width: F64, tip: Html) -> Html {
-  joints = track.jointed(poses.map(limb => [limb.root, limb.bend, limb.end]))
+fn limb(id: Int, poses: [Limb], colour: Colour, width: F64, tip: Html, tempo: Tempo) -> Html {
+  joints = tempo.jointed(poses.map(limb => [limb.root, limb.bend, limb.end]))
   """
     <g stroke-width='{width + 2.4}'><g id='limb{id}'>{joints}</g></g><use href='#limb{id}' stroke='url(#{colour.name})' stroke-width='{width}'/>
-    {track.moved(tip, poses.map(limb => limb.end))}
+    {tempo.moved(tip, poses.map(limb => limb.end))}
     """
 }
 
 // The person stands on the line y = 0.
-pub fn Puppet.animate(self, poses: [Pose]) -> Html {
+pub fn Puppet.animate(self, poses: [Pose], tempo: Tempo) -> Html {
   bones = poses.map(pose => pose.skeleton())
   hips = bones.map(bone => bone.hip)
   leans = bones.map(bone => bone.lean)
@@ -51,29 +51,30 @@ pub fn Puppet.animate(self, poses: [Pose]) -> Html {
   shoe = shape("-11,-5! 8,-5 23,3 22,10! -11,10! z", :black)
   coat = shape("-24,8! -25,-56 -20,-98 0,-109 20,-98 26,-56 25,8! z", @costume.coat)
   head =
-    placed(track.turned(@head(), poses.map(pose => pose.nod)), point(0.0, -figure.torso_length))
-  torso = track.turned(Html.join([@costume.back, coat, @costume.front, head]), leans)
+    placed(tempo.turned(@head(), poses.map(pose => pose.nod)), point(0.0, -figure.torso_length))
+  torso = tempo.turned(Html.join([@costume.back, coat, @costume.front, head]), leans)
 
   // A skirt gathers as its wearer crouches, and doesn't go through the floor.
-  skirt = track.scaled(@costume.skirt, hips.map(hip => point(1.0, hip.y / figure.standing_hip.y)))
+  skirt = tempo.scaled(@costume.skirt, hips.map(hip => point(1.0, hip.y / figure.standing_hip.y)))
 
   id = 4 * @number
   body = Html.join([
-    limb(id, bones.map(bone => bone.far_arm), @costume.coat, 14.0, palm),
-    limb(id + 1, bones.map(bone => bone.far_leg), @costume.legs, 18.0, shoe),
-    limb(id + 2, bones.map(bone => bone.near_leg), @costume.legs, 18.0, shoe),
-    track.moved(Html.join([skirt, torso]), hips),
-    limb(id + 3, bones.map(bone => bone.near_arm), @costume.coat, 14.0, palm),
+    limb(id, bones.map(bone => bone.far_arm), @costume.coat, 14.0, palm, tempo),
+    limb(id + 1, bones.map(bone => bone.far_leg), @costume.legs, 18.0, shoe, tempo),
+    limb(id + 2, bones.map(bone => bone.near_leg), @costume.legs, 18.0, shoe, tempo),
+    tempo.moved(Html.join([skirt, torso]), hips),
+    limb(id + 3, bones.map(bone => bone.near_arm), @costume.coat, 14.0, palm, tempo),
   ])
 
   size = @costume.size
   shadow = shade("-46,6 -26,1 0,0 30,1 52,6 30,11 0,12 -26,11 z", :grey, 0.4)
   facing =
-    track.scaled(Html.join([shadow, body]), poses.map(pose => point(pose.facing * size, size)))
-  track.moved(facing, poses.map(pose => point(pose.x, 0.0)))
+    tempo.scaled(Html.join([shadow, body]), poses.map(pose => point(pose.facing * size, size)))
+  tempo.moved(facing, poses.map(pose => point(pose.x, 0.0)))
 }
 
 test "each limb has an id of its own" {
-  drawing = Puppet { number: 2, costume: costume.of(:nurse), skin: :tan }.animate([Pose { x: 0.0 }])
+  nurse = Puppet { number: 2, costume: costume.of(:nurse), skin: :tan }
+  drawing = nurse.animate([Pose { x: 0.0 }], track.usual_tempo)
   for id in 8..12 { expect drawing.text().count("id='limb{id}'") == 1 }
 }

@@ -4,7 +4,12 @@ import ./geometry { Placement, Point, number, point }
 
 pub const ticks_per_second = 20
 
-pub fn seconds(ticks: Int) -> F64 { F64(ticks) / F64(ticks_per_second) }
+// How fast the page plays: so many ticks take so many seconds.
+pub data Tempo { ticks: Int, seconds: Int } where ticks > 0, seconds > 0
+
+pub const usual_tempo = Tempo { ticks: ticks_per_second, seconds: 1 }
+
+pub fn Tempo.seconds_for(self, ticks: Int) -> F64 { F64(ticks * @seconds) / F64(@ticks) }
 
 // The numbers that an attribute has at one tick.
 type Sample = List<F64>
@@ -74,14 +79,14 @@ fn Attribute.tolerance(self) -> F64 {
   if self == :opacity { 0.0 } else { 3.0 / F64(10.pow(@places)) }
 }
 
-fn animation(attribute: Attribute, samples: [Sample]) -> Html {
+fn Tempo.animation(self, attribute: Attribute, samples: [Sample]) -> Html {
   kept = keys(samples, attribute.tolerance())
   values = kept.map(key => key.sample.map(value => number(value, attribute.places)).join(" "))
   times = kept.map(key => number(F64(key.tick) / F64(samples.size), 6))
 
   // Html refuses to put anything in an animation's values. These are only ever numbers.
   markup.any_html("""
-    <{attribute.element} dur='{seconds(samples.size)}s' repeatCount='indefinite' keyTimes='{times.join(";")}' values='{values.join(";")}'/>
+    <{attribute.element} dur='{@seconds_for(samples.size)}s' repeatCount='indefinite' keyTimes='{times.join(";")}' values='{values.join(";")}'/>
     """)
 }
 
@@ -91,41 +96,42 @@ fn single(value: F64) -> Sample { [value] }
 
 // Each of these also sets the first tick's value, for a viewer that only shows a still picture.
 
-pub fn moved(drawing: Html, positions: [Point]) -> Html {
-  motion = animation(:position, positions.map(pair))
+pub fn Tempo.moved(self, drawing: Html, positions: [Point]) -> Html {
+  motion = @animation(:position, positions.map(pair))
   "<g transform='translate({positions[0].text()})'>{motion}{drawing}</g>"
 }
 
-pub fn turned(drawing: Html, angles: [F64]) -> Html {
-  "<g transform='rotate({number(angles[0])})'>{animation(:angle, angles.map(single))}{drawing}</g>"
+pub fn Tempo.turned(self, drawing: Html, angles: [F64]) -> Html {
+  turning = @animation(:angle, angles.map(single))
+  "<g transform='rotate({number(angles[0])})'>{turning}{drawing}</g>"
 }
 
-pub fn scaled(drawing: Html, factors: [Point]) -> Html {
+pub fn Tempo.scaled(self, drawing: Html, factors: [Point]) -> Html {
   first = "{number(factors[0].x, 3)} {number(factors[0].y, 3)}"
-  "<g transform='scale({first})'>{animation(:scale, factors.map(pair))}{drawing}</g>"
+  "<g transform='scale({first})'>{@animation(:scale, factors.map(pair))}{drawing}</g>"
 }
 
-pub fn following(drawing: Html, placements: [Placement]) -> Html {
-  sized = scaled(drawing, placements.map(placement => point(placement.scale, placement.scale)))
-  angled = turned(sized, placements.map(placement => placement.angle))
-  moved(angled, placements.map(placement => placement.at))
+pub fn Tempo.following(self, drawing: Html, placements: [Placement]) -> Html {
+  sized = @scaled(drawing, placements.map(placement => point(placement.scale, placement.scale)))
+  angled = @turned(sized, placements.map(placement => placement.angle))
+  @moved(angled, placements.map(placement => placement.at))
 }
 
-pub fn faded(drawing: Html, opacities: [F64]) -> Html {
-  fading = animation(:opacity, opacities.map(single))
+pub fn Tempo.faded(self, drawing: Html, opacities: [F64]) -> Html {
+  fading = @animation(:opacity, opacities.map(single))
   "<g opacity='{number(opacities[0], 2)}'>{fading}{drawing}</g>"
 }
 
 // A line through joints that move. It takes its colour and width from whatever encloses it.
-pub fn jointed(joints: [List<Point>]) -> Html {
+pub fn Tempo.jointed(self, joints: [List<Point>]) -> Html {
   first = joints[0].map(joint => joint.text()).join(" ")
-  bending = animation(:points, joints.map(each_tick => each_tick.flat_map(pair)))
+  bending = @animation(:points, joints.map(each_tick => each_tick.flat_map(pair)))
   "<polyline points='{first}'>{bending}</polyline>"
 }
 
 // Slides a dashed line forward by one `period` of its dashes, over and over.
-pub fn sliding_dashes(period: F64, ticks: Int) -> Html {
+pub fn Tempo.sliding_dashes(self, period: F64, ticks: Int) -> Html {
   markup.any_html("""
-    <animate attributeName='stroke-dashoffset' dur='{seconds(ticks)}s' repeatCount='indefinite' from='{number(period, 3)}' to='0'/>
+    <animate attributeName='stroke-dashoffset' dur='{@seconds_for(ticks)}s' repeatCount='indefinite' from='{number(period, 3)}' to='0'/>
     """)
 }

@@ -25,8 +25,14 @@ test "steady motion and rests take one key each" {
 }
 
 test "an animation is written with its times, and comes back to its first value" {
-  expect animation(:opacity, [0.0, 1.0, 1.0, 1.0].map(single)).text()
+  expect usual_tempo.animation(:opacity, [0.0, 1.0, 1.0, 1.0].map(single)).text()
     == "<animate attributeName='opacity' dur='0.2s' repeatCount='indefinite' "
+      + "keyTimes='0;0.25;0.75;1' values='0;1;1;0'/>"
+}
+
+test "at another tempo, only an animation's length differs" {
+  expect Tempo { ticks: 2, seconds: 3 }.animation(:opacity, [0.0, 1.0, 1.0, 1.0].map(single)).text()
+    == "<animate attributeName='opacity' dur='6s' repeatCount='indefinite' "
       + "keyTimes='0;0.25;0.75;1' values='0;1;1;0'/>"
 }
 
@@ -34,7 +40,7 @@ type Percent = Int where 0 <= it <= 100
 
 test "a drawing that has faded out leaves no trace" (percents: [Percent; 20]) {
   opacities = percents.map(percent => F64(percent) / 100.0)
-  player = Player(faded("<circle r='1'/>", opacities).text())
+  player = Player(usual_tempo.faded("<circle r='1'/>", opacities).text())
   for tick, percent in percents {
     if percent == 0 { expect player.opacity(player.all_marks()[0], tick) == 0.0 }
   }
