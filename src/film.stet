@@ -359,3 +359,9 @@ pub fn Film.new(visits: [Visit]) -> Film {
   director.wait((-director.frames.size).floor_mod(carousel.ticks_per_slat))
   Film { frames: take director.frames, timings, tempo: track.usual_tempo }
 }
+
+// The same film, played faster or slower so that it lasts this long.
+pub fn Film.fitted(take self, seconds: Int) -> Film {
+  tempo = Tempo { ticks: @frames.size, seconds }
+  Film { ..self, tempo }
+}

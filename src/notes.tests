@@ -181,3 +181,38 @@ test "every note in every loop is true of its lap" {
     }
   })
 }
+
+test "seed 0's lap times are those of its slot" {
+  visits = Story(0).visits
+  for (seconds, measurements) in [
+    (60, ["Lap 1: 7.95 s. Tilt: 4°.", "Lap 2: 8.99 s. Tilt: 4°.", "About 8 s. Tilt: total."]),
+    (300, ["Lap 1: 39.73 s. Tilt: 4°.", "Lap 2: 44.95 s. Tilt: 4°.", "About 40 s. Tilt: total."]),
+  ] {
+    film = Film(visits).fitted(seconds)
+    for lap, words in measurements { expect for_lap(lap, visits[lap], film)[0] == words }
+  }
+}
+
+fn without_digits(note: Str) -> List<Char> { note.char_list().filter(c => not c.is_digit()) }
+
+test "in a slot, every note in every loop has its lap's share of the time, and the same words" {
+  set_time_limit(300s)
+  showings(showing => {
+    (visits, film) = (showing.visits, showing.film.fitted(showing.slot))
+    passed = passing_ticks(film)
+    for lap, visit in visits {
+      ticks = (passed[lap] - passed[(lap - 1).floor_mod(visits.size)]).floor_mod(film.frames.size)
+      seconds = F64(showing.slot * ticks) / F64(film.frames.size)
+      (note, usual) = (for_lap(lap, visit, film), for_lap(lap, visit, showing.film))
+      expect without_digits(note[0]) == without_digits(usual[0]) and note[1..] == usual[1..]
+      if note[0].starts_with("Lap") {
+        expect figure_before(note[0], " s.") == seconds.to_fixed(2).to_float()
+        expect figure_before(note[0], "°") == figure_before(usual[0], "°")
+      } else if note[0].starts_with("A ") {
+        expect note == usual
+      } else {
+        expect figure_before(note[0], " s") == seconds.round()
+      }
+    }
+  })
+}

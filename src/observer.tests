@@ -1,13 +1,16 @@
 import ./cast { Role }
 import ./showings { showings }
 
-// Each film is written up twice. The second time every stranger has the longest name, so that the
-// notes take as much room and time as they ever can.
+// Each film is written up three times. After the first every stranger has the longest name, so that
+// the notes take as much room and time as they ever can. The last has the lap times of a slot.
 fn margins(watch: fn(Margin, Film)) {
   role = Role.all.max_by(each_role => handwriting.width(each_role.name, 1.0)) else panic("no roles")
   showings(showing => {
     watch(Margin(showing.visits, showing.film), showing.film)
-    watch(Margin(showing.visits.map(visit => Visit { ..visit, role }), showing.film), showing.film)
+    named = showing.visits.map(visit => Visit { ..visit, role })
+    watch(Margin(named, showing.film), showing.film)
+    fitted = showing.film.fitted(showing.slot)
+    watch(Margin(named, fitted), fitted)
   })
 }
 

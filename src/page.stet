@@ -74,10 +74,11 @@ fn heading(story: Story) -> Html {
 }
 
 // Everything that's pencilled on the page, from back to front.
-fn picture(story: Story) -> List<Html> {
+fn picture(story: Story, seconds: Int?) -> List<Html> {
   var rng = random.stream(story.seed, 1)
   look = Luggage(story.right_city, edit rng)
-  film = Film(story.visits)
+  var film = Film(story.visits)
+  if seconds is some(length) { film = film.fitted(length) }
 
   var layers: List<Html> = [
     tea_stain(edit rng),
@@ -100,8 +101,9 @@ fn picture(story: Story) -> List<Html> {
   layers
 }
 
-pub fn svg(story: Story) -> Text {
-  drawing = picture(story)
+// The loop lasts for `seconds`, or else for as long as the story takes at the usual tempo.
+pub fn svg(story: Story, seconds: Int? = none) -> Text {
+  drawing = picture(story, seconds)
   page: Html = """
     <svg xmlns='http://www.w3.org/2000/svg' viewBox='0 0 {width} {height}' role='img'>
     <title>Notes on an Unclaimed Suitcase, {edition(story)}</title>

@@ -3,7 +3,7 @@ import ./luggage { Luggage }
 import ./pencil
 import ./player { Drawn, bounds }
 import ./scene { Scene }
-import ./screenings { Region, Screening, present, region, screenings, screenings_of }
+import ./screenings { Region, Screening, fitted, present, region, screenings, screenings_of }
 import ./story { Visit }
 import ./track
 
@@ -123,6 +123,22 @@ test "a story made to order has the seed's own luggage" {
   (ordered, own) = (Screening(present()), Screening(Story(0)))
   look = Luggage { ..own.look(), address: ordered.story.right_city }
   expect ordered.copies(look.body(), :hall).size == 1
+}
+
+test "outside the margin, a fitted loop shows just what the usual one does, as far through it" {
+  story = each(Story(38), present())
+  (usual, in_slot) = (Screening(story), fitted(story, each(60, 97, 300)))
+  expect in_slot.player.all_marks().size == usual.player.all_marks().size
+  for mark in usual.player.all_marks() {
+    start = usual.player.outline(mark, 0).first() else usual.player.place(mark, 0).origin
+    if region(start) == :margin { continue }
+
+    expect in_slot.player.outline(mark, 0) == usual.player.outline(mark, 0)
+    for tick in 0..usual.film.frames.size by 97 {
+      expect in_slot.player.place(mark, tick) == usual.player.place(mark, tick)
+      expect in_slot.player.opacity(mark, tick) == usual.player.opacity(mark, tick)
+    }
+  }
 }
 
 test "in the file, nothing in view jumps or fades as the loop starts again" {

@@ -92,10 +92,10 @@ fn Tag.get(self, key: Str) -> Str {
 
 data Animation { kind: Text, ticks: F64, times: List<F64>, values: List<List<F64>> }
 
-fn Animation.new(tag: Tag) -> Animation {
+fn Animation.new(tag: Tag, ticks_per_second: F64) -> Animation {
   Animation {
     kind: tag.get(if tag.name == "animate" { "attributeName" } else { "type" }),
-    ticks: (20.0 * numbers(tag.get("dur").trim_suffix("s"))[0]).round(),
+    ticks: (ticks_per_second * numbers(tag.get("dur").trim_suffix("s"))[0]).round(),
     times: numbers(tag.get("keyTimes").replace(";", " ")),
     values: tag.get("values").split(';').map(numbers),
   }
@@ -130,7 +130,7 @@ fn Element.new(tag: Tag) -> Element {
   Element { tag, transform: whole, opacity }
 }
 
-fn elements(source: Str) -> List<Element> {
+fn elements(source: Str, ticks_per_second: F64) -> List<Element> {
   var all: List<Element> = [Element(Tag("g"))], open: List<Int> = [0]
   for piece in source.split('<').list()[1..] {
     inside = piece.cut('>').0
@@ -142,7 +142,9 @@ fn elements(source: Str) -> List<Element> {
     (tag, parent) = (Tag(inside.trim_suffix("/")), open[open.size - 1])
     if tag.name.starts_with("animate") {
       if all[parent].animation is not none { panic("the player knows one animation an element") }
-      if tag.get("attributeName") != "stroke-dashoffset" { all[parent].animation = Animation(tag) }
+      if tag.get("attributeName") != "stroke-dashoffset" {
+        all[parent].animation = Animation(tag, ticks_per_second)
+      }
     } else {
       all[parent].children.push(all.size)
       if not inside.ends_with("/") { open.push(all.size) }
@@ -159,8 +161,8 @@ data Mark { element: Int, ancestry: List<Int>, strokes: List<List<Point>> }
 // The marks are in the order that they're painted.
 pub type Player { elements: List<Element>, marks: List<Mark> = [] }
 
-pub fn Player.new(source: Str) -> Player {
-  var player = Player { elements: elements(source) }
+pub fn Player.new(source: Str, ticks_per_second: F64 = 20.0) -> Player {
+  var player = Player { elements: elements(source, ticks_per_second) }
   player.paint(0, [])
   player
 }

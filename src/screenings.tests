@@ -20,6 +20,13 @@ pub fn Screening.new(story: Story) -> Screening {
   Screening { story, film: Film(story.visits), player: Player(page.svg(story)) }
 }
 
+// A file that's fitted to a slot. The player takes the film's ticks to fill just that time.
+pub fn fitted(story: Story, seconds: Int) -> Screening {
+  film = Film(story.visits).fitted(seconds)
+  ticks_per_second = F64(film.frames.size) / F64(seconds)
+  Screening { story, film, player: Player(page.svg(story, seconds), ticks_per_second) }
+}
+
 // Plays a few files, in which every feature of any visit to any loop comes up.
 pub fn screenings_of<K: Key + Copy>(features: fn(Visit) -> List<K>, watch: fn(Screening)) {
   (castings, places) = (showings.castings(), [Story(0), Story(1), Story(2)])
@@ -55,11 +62,13 @@ pub fn present() -> Story {
   Story(0, request.wishes() catch _ { panic("these wishes can be granted") })
 }
 
-// Some seeds' own stories, one that's made to order, and then enough others to have every role, and
-// every deed and sign in each of the suitcase's postures.
+// Some seeds' own stories, one that's made to order, a fast one and a slow one, and then enough
+// others to have every role, and every deed and sign in each of the suitcase's postures.
 pub fn screenings(watch: fn(Screening)) {
   for seed in [0, 1, 2, u64.max_value()] { watch(Screening(Story(seed))) }
   watch(Screening(present()))
+  watch(fitted(present(), 60))
+  watch(fitted(Story(0), 300))
   screenings_of(features, watch)
 }
 

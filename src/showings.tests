@@ -5,7 +5,8 @@ import ./film { Film }
 import ./scene { Deed, Sign, Spot }
 import ./story { Visit }
 
-pub data Showing { visits: List<Visit>, film: Film }
+// `slot` is a number of seconds to try fitting the film to. The showings have each from 60 to 300.
+pub data Showing { visits: List<Visit>, film: Film, slot: Int }
 
 // All that a stranger's movements depend on.
 pub data Encounter { role: Role, posture: Spot, seen: Sign, deed: Deed }
@@ -43,5 +44,7 @@ pub fn castings() -> List<List<Visit>> {
 }
 
 pub fn showings(watch: fn(Showing)) {
-  for visits in castings() { watch(Showing { visits, film: Film(visits) }) }
+  for index, visits in castings() {
+    watch(Showing { visits, film: Film(visits), slot: 60 + index % 241 })
+  }
 }

@@ -129,9 +129,17 @@ pub fn Tempo.jointed(self, joints: [List<Point>]) -> Html {
   "<polyline points='{first}'>{bending}</polyline>"
 }
 
-// Slides a dashed line forward by one `period` of its dashes, over and over.
+// The fewest repeats of so many ticks that take a whole number of milliseconds. A browser rounds
+// any other length, and what it times would then drift out of step with the loop.
+fn Tempo.exact_repeats(self, ticks: Int) -> Int { @ticks / @ticks.gcd(1000 * ticks * @seconds) }
+
+// Slides a dashed line forward by one `period` of its dashes in each `ticks`, over and over.
 pub fn Tempo.sliding_dashes(self, period: F64, ticks: Int) -> Html {
+  repeats = @exact_repeats(ticks)
+
+  // The period is rounded first, as it is in the line's own pattern.
+  distance = period.round_to(3) * F64(repeats)
   markup.any_html("""
-    <animate attributeName='stroke-dashoffset' dur='{@seconds_for(ticks)}s' repeatCount='indefinite' from='{number(period, 3)}' to='0'/>
+    <animate attributeName='stroke-dashoffset' dur='{@seconds_for(repeats * ticks)}s' repeatCount='indefinite' from='{number(distance, 3)}' to='0'/>
     """)
 }

@@ -36,6 +36,20 @@ test "at another tempo, only an animation's length differs" {
       + "keyTimes='0;0.25;0.75;1' values='0;1;1;0'/>"
 }
 
+test "dashes slide by whole periods in whole milliseconds, and keep in step with a loop" {
+  for (tempo, length, distance) in [
+    (usual_tempo, "0.2s", "31.264"),
+    (Tempo { ticks: 3000, seconds: 150 }, "0.2s", "31.264"),
+    (Tempo { ticks: 3000, seconds: 60 }, "0.08s", "31.264"),
+    (Tempo { ticks: 3000, seconds: 100 }, "0.4s", "93.792"),
+    (Tempo { ticks: 2356, seconds: 90 }, "90s", "18414.496"),
+  ] {
+    expect tempo.sliding_dashes(31.2641, 4).text()
+      == "<animate attributeName='stroke-dashoffset' dur='{length}' repeatCount='indefinite' "
+        + "from='{distance}' to='0'/>"
+  }
+}
+
 type Percent = Int where 0 <= it <= 100
 
 test "a drawing that has faded out leaves no trace" (percents: [Percent; 20]) {
