@@ -12,8 +12,8 @@ observer keeps notes in the margin, and in an inset the owner reaches toward a g
     tmp/main --words                            # a random story, after the line "Seed N."
 
 Seed 0 begins with the pilot, the child, the cleaner and the nurse. A seed is any number from 0 to
-2^64 - 1. A loop lasts two minutes or so, and its file is about 1 MB. The exit code is 2 for a bad
-option, and 1 if the file can't be saved.
+2^64 - 1. A loop lasts two minutes or so, unless it's fitted to a slot, and its file is about 1 MB.
+The exit code is 2 for a bad option, and 1 if the file can't be saved.
 
 ## Stories to order
 
@@ -34,6 +34,15 @@ Wishes work together, for pictures and words, with or without a seed.
 A story has room for one stranger a lap, and for two things besides the ribbon, or one in seven laps.
 Wishes that can't be granted are refused, whatever the seed. If they change the story or a city, the
 line under the title reads "no. N, to order". Otherwise the output is the seed's own.
+
+## Fitting a slot
+
+    tmp/main --seed 0 --seconds 90 --out tmp/slot.svg
+
+`--seconds N` makes one loop last exactly N seconds, where N is a whole number from 60 to 300. The
+whole page plays faster or slower to fit, and the observer notes the lap times as they're played.
+The story, the cities and the luggage are those that the seed and wishes give anyway, so it doesn't
+make a picture "to order", and it changes nothing with `--words`.
 
 ## What's proved
 For any story that the program returns:

@@ -15,6 +15,7 @@ data Options {
   things: List<cli.AnyText>,
   laps: List<cli.AnyText>,  // how long the story is: 7, 8 or 9
   cast: List<cli.AnyText>,  // include these, as in nurse,cellist:bear (the cellist gives the bear)
+  seconds: List<cli.AnyText>,  // play faster or slower, so that a loop lasts this long: 60 to 300
 }
 
 Options is cli.Cli {
@@ -24,7 +25,8 @@ Options is cli.Cli {
   wrong_city as "--in CITY",
   things as "--with THINGS",
   laps as "--laps N",
-  cast as "--cast PEOPLE"
+  cast as "--cast PEOPLE",
+  seconds as "--seconds N"
 }
 
 fn texts(values: [cli.AnyText]) -> List<Text> { values.map(value => value.text()) }
@@ -36,6 +38,7 @@ fn Options.request(self) -> Request {
     things: texts(@things),
     laps: texts(@laps),
     cast: texts(@cast),
+    seconds: texts(@seconds),
   }
 }
 
@@ -65,7 +68,12 @@ fn main() -> u8 {
 
   // A picture always has its seed under the title. Words only tell one that the user didn't give.
   seed_line = if options.seed is none { "Seed {story.seed}.\n" } else { "" }
-  output = if options.words { "{seed_line}{story.summary()}\n" } else { page.svg(story) }
+  output = if options.words {
+    "{seed_line}{story.summary()}\n"
+  } else {
+    page.svg(story, wished.seconds)
+  }
+
   io.save_or_print(options.out?.path(), add => add(output)) catch e {
     return io.report(1, "suitcase: {e}")
   }

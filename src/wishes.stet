@@ -15,13 +15,17 @@ fn Part.clashes(self, other: Part) -> Bool {
   @role == other.role or (@gift is not none and @gift == other.gift)
 }
 
-// The things include the cast's gifts.
+const min_seconds = 60
+const max_seconds = 300
+
+// The things include the cast's gifts. `seconds` is asked of the picture, and not of the story.
 pub data Wishes {
   right_city: Text? = none,
   wrong_city: Text? = none,
   things: List<Thing> = [],
   laps: Int? = none,
   cast: List<Part> = [],
+  seconds: Int? = none,
 }
   where not are_same_city(right_city, wrong_city),
     every i in 0..cast.size {
@@ -42,6 +46,7 @@ pub data Request {
   things: List<Text> = [],
   laps: List<Text> = [],
   cast: List<Text> = [],
+  seconds: List<Text> = [],
 }
 
 // Each fault names its options, and says what would be accepted.
@@ -75,6 +80,18 @@ fn read_laps(values: [Text], edit faults: List<Text>) -> Int? {
   if text.to_int() is some(laps) and min_laps <= laps <= max_laps { return laps }
 
   faults.push("--laps takes 7, 8 or 9")
+  none
+}
+
+fn is_slot(text: Str) -> Bool {
+  text.to_int() is some(seconds) and min_seconds <= seconds <= max_seconds
+}
+
+fn read_seconds(values: [Text], edit faults: List<Text>) -> Int? {
+  text = try only_value("--seconds", values, edit faults)
+  if values.all(value => is_slot(value)) { return text.to_int() }
+
+  faults.push("--seconds takes a whole number from {min_seconds} to {max_seconds}")
   none
 }
 
@@ -182,8 +199,9 @@ pub fn Request.wishes(self) -> Wishes {
   given = parts.filter_map(part => part.gift)
   check_room_for_cast(parts.size, laps, edit faults)
   check_room_for_things(listed, given, laps, edit faults)
+  seconds = read_seconds(@seconds, edit faults)
 
   if not faults.is_empty() { fail Refusal { faults } }
   things = listed + given.filter(thing => not listed.has(thing))
-  Wishes { right_city, wrong_city, things, laps, cast: parts }
+  Wishes { right_city, wrong_city, things, laps, cast: parts, seconds }
 }

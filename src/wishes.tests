@@ -45,3 +45,11 @@ test "a cast is refused just when no loop has its gifts, and a lap for each of i
     }
   }
 }
+
+test "a slot is accepted just when it's from 60 to 300 seconds, and is all that it wishes" {
+  for seconds in -10..=400 {
+    request = Request { seconds: ["{seconds}"] }
+    expect is_accepted(request) == (60 <= seconds <= 300)
+    if is_accepted(request) { expect request.wishes() == Wishes { seconds } }
+  }
+}
