@@ -30,12 +30,23 @@ function changes(one, other) {
     return Math.abs(ink - laterInk) > 0.02 || (ink > 0 && moved);
   }).length;
 }
+// How far each dashed line is through its pattern, from 0 to 1.
+function dashes(time) {
+  svg.setCurrentTime(time);
+  return [...svg.querySelectorAll('[attributeName=stroke-dashoffset]')].map(animation => {
+    const style = getComputedStyle(animation.parentNode);
+    const [dash, gap] = style.strokeDasharray.split(',').map(parseFloat);
+    return parseFloat(style.strokeDashoffset) / (dash + gap) % 1;
+  });
+}
 svg.pauseAnimations();
 const start = view(loop + 0.001);
 document.body.textContent = JSON.stringify({
   atSeam: changes(view(loop - 0.001), start),
   sinceFirstTime: changes(view(0.001), start),
   halfway: changes(view(loop / 2), start),
+  loop,
+  dashes: [dashes(0.25), dashes(100 * loop + 0.25)],
 });
 """
 
@@ -44,8 +55,9 @@ if not shutil.which("chromium"):
         skip.write("Chromium isn't installed")
     sys.exit(0)
 
-for seed in [0, 1, 2]:
-    svg = subprocess.check_output([os.environ["PROGRAM"], "--seed", str(seed)], text=True)
+for seed, slot in [(0, None), (1, None), (2, None), (0, 60), (1, 299)]:
+    arguments = ["--seed", str(seed)] + (["--seconds", str(slot)] if slot else [])
+    svg = subprocess.check_output([os.environ["PROGRAM"], *arguments], text=True)
     with open("page.html", "w", encoding="utf-8") as page:
         page.write("<meta charset='utf-8'><body style='margin:0;width:1280px'>")
         # The animation's clock only starts once the page has loaded.
@@ -56,7 +68,11 @@ for seed in [0, 1, 2]:
         [*browser, "file://" + os.path.abspath("page.html")], text=True, timeout=120
     )
     changed = json.loads(re.search(r'\{"atSeam".*?\}', dom)[0])
-    print(seed, changed)
+    print(arguments, changed)
     assert changed["atSeam"] == 0 and changed["sinceFirstTime"] == 0
     # This shows that the measure does see things move.
     assert changed["halfway"] > 100
+    assert slot is None or changed["loop"] == slot
+    # The belt and the draught are still in step after a hundred loops.
+    first, later = changed["dashes"]
+    assert len(first) == 2 and all(abs(one - other) < 0.01 for one, other in zip(first, later))

@@ -4,6 +4,7 @@ import os
 import re
 import subprocess
 import xml.etree.ElementTree as tree
+from fractions import Fraction
 
 SEEDS = [*range(12), 2**32, 2**64 - 1]
 # The most that can be wished for.
@@ -12,6 +13,8 @@ WISHES = [
     "--cast", "chef:hat,child:bear,nun:ribbon,pilot,guard,bride,tailor,nurse,grandmother",
 ]
 RUNS = [["--seed", str(seed)] for seed in SEEDS] + [["--seed", str(2**64 - 1), *WISHES]]
+# The first run and the last are fitted to all of these, and the others to one each.
+SLOTS = [60, 61, 90, 149, 256, 299, 300]
 ELEMENTS = {
     "svg", "title", "desc", "defs", "style", "pattern", "linearGradient", "stop", "clipPath",
     "g", "use", "rect", "circle", "path", "polyline", "animate", "animateTransform",
@@ -30,32 +33,46 @@ def check_stands_alone(source, elements):
 
 
 def check_loops(parents):
-    """Every animation starts by itself, never ends, and is back at its start when the others are."""
-    loops, periods = set(), set()
+    """Every animation starts by itself, never ends, and is back at its start when the others are.
+
+    Returns the loop's seconds, and how many dashes each dashed line slides by in that time.
+    """
+    loops, slides = set(), []
     for animation, parent in parents.items():
         if "}animate" not in animation.tag:
             continue
         assert animation.get("repeatCount") == "indefinite" and animation.get("begin") is None
-        milliseconds = round(1000 * float(animation.get("dur").removesuffix("s")))
+        seconds = Fraction(animation.get("dur").removesuffix("s"))
+        assert (1000 * seconds).denominator == 1
         if animation.get("attributeName") == "stroke-dashoffset":
-            dashes = sum(map(float, parent.get("stroke-dasharray").split()))
-            assert abs(float(animation.get("from")) - float(animation.get("to")) - dashes) < 0.002
-            periods.add(milliseconds)
+            period = sum(map(Fraction, parent.get("stroke-dasharray").split()))
+            dashes = (Fraction(animation.get("from")) - Fraction(animation.get("to"))) / period
+            assert dashes.denominator == 1
+            slides.append((dashes, seconds))
         else:
             values = animation.get("values").split(";")
             times = [float(time) for time in animation.get("keyTimes").split(";")]
             assert values[0] == values[-1] and len(values) == len(times)
             assert times[0] == 0 and times[-1] == 1 and times == sorted(set(times))
-            loops.add(milliseconds)
+            loops.add(seconds)
     [loop] = loops
-    assert periods and all(loop % period == 0 for period in periods)
+    assert slides and all(loop % seconds == 0 for _, seconds in slides)
+    return loop, [dashes * loop / seconds for dashes, seconds in slides]
 
 
-for arguments in RUNS:
+def check_run(arguments):
     print(ascii(arguments))
     source = subprocess.check_output([os.environ["PROGRAM"], *arguments], encoding="utf-8")
     root = tree.fromstring(source)
     elements = list(root.iter())
     check_stands_alone(source, elements)
-    check_loops({child: parent for parent in elements for child in parent})
     assert "aria-label='Subject seems cold.'" in source
+    return check_loops({child: parent for parent in elements for child in parent})
+
+
+for index, arguments in enumerate(RUNS):
+    loop, dashes = check_run(arguments)
+    # The belt and the draught each move on by a dash in a fifth of a second.
+    assert dashes == [5 * loop] * 2
+    for slot in SLOTS if index in (0, len(RUNS) - 1) else [SLOTS[index % len(SLOTS)]]:
+        assert check_run([*arguments, "--seconds", str(slot)]) == (slot, dashes)
