@@ -362,6 +362,11 @@ pub fn Film.new(visits: [Visit]) -> Film {
 
 // The same film, played faster or slower so that it lasts this long.
 pub fn Film.fitted(take self, seconds: Int) -> Film {
+  claim result.tempo.ticks == result.frames.size and result.tempo.seconds == seconds
+
+  // Nothing is cut, and no pause is added.
+  claim identical(result.frames, @frames) and result.timings == @timings
+
   tempo = Tempo { ticks: @frames.size, seconds }
   Film { ..self, tempo }
 }

@@ -15,6 +15,7 @@ import ./props
 import ./puppet
 import ./pencil { Colour }
 import ./story { Story }
+import ./track
 
 const width = 1280
 const height = 800
@@ -103,6 +104,10 @@ fn picture(story: Story, seconds: Int?) -> List<Html> {
 
 // The loop lasts for `seconds`, or else for as long as the story takes at the usual tempo.
 pub fn svg(story: Story, seconds: Int? = none) -> Text {
+  claim before track.Tempo.seconds_for(tempo, _) {
+    if seconds is some(length) { tempo.seconds == length } else { tempo == track.usual_tempo }
+  }
+
   drawing = picture(story, seconds)
   page: Html = """
     <svg xmlns='http://www.w3.org/2000/svg' viewBox='0 0 {width} {height}' role='img'>

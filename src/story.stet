@@ -195,6 +195,11 @@ pub proof fn seeds_have_different_people(one: u64, other: u64, for_one: Wishes, 
   cast.queue_tells_seed(one, other)
 }
 
+// A slot changes nothing of the story, its cities or whether it's made to order.
+pub proof fn slot_keeps_story(seed: u64, wished: Wishes, seconds: Int) {
+  claim Story(seed, Wishes { ..wished, seconds }) == Story(seed, wished)
+}
+
 // The story in words, with a line for each lap.
 pub fn Story.summary(self) -> Text {
   var lines = List<Text>()

@@ -131,7 +131,15 @@ pub fn Tempo.jointed(self, joints: [List<Point>]) -> Html {
 
 // The fewest repeats of so many ticks that take a whole number of milliseconds. A browser rounds
 // any other length, and what it times would then drift out of step with the loop.
-fn Tempo.exact_repeats(self, ticks: Int) -> Int { @ticks / @ticks.gcd(1000 * ticks * @seconds) }
+fn Tempo.exact_repeats(self, ticks: Int) -> Int {
+  require ticks > 0
+  claim result > 0 and (1000 * result * ticks * @seconds) % @ticks == 0
+
+  // If the ticks go evenly into a fitted loop, then so do their repeats.
+  claim if @ticks % ticks == 0 { @ticks % (result * ticks) == 0 }
+
+  @ticks / @ticks.gcd(1000 * ticks * @seconds)
+}
 
 // Slides a dashed line forward by one `period` of its dashes in each `ticks`, over and over.
 pub fn Tempo.sliding_dashes(self, period: F64, ticks: Int) -> Html {

@@ -88,6 +88,8 @@ fn is_slot(text: Str) -> Bool {
 }
 
 fn read_seconds(values: [Text], edit faults: List<Text>) -> Int? {
+  claim if result is some(seconds) { 60 <= seconds <= 300 }
+
   text = try only_value("--seconds", values, edit faults)
   if values.all(value => is_slot(value)) { return text.to_int() }
 
