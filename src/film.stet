@@ -55,6 +55,14 @@ pub data Timing { begins: Int, released: Int }
 // The frame after the last is the first.
 pub data Film { frames: List<Frame>, timings: List<Timing>, tempo: Tempo }
 
+// The visits share out the frames between them, from the first frame on.
+pub spec fn Film.has_laps_in_order(self) -> Bool {
+  @timings.size > 0
+    and @timings[0].begins == 0
+    and @timings[@timings.size - 1].begins <= @frames.size
+    and every lap in 1..@timings.size { @timings[lap - 1].begins <= @timings[lap].begins }
+}
+
 // The suitcase is caught this far along the belt. It slides to a stop on the ledge, and later takes
 // as long to pick up speed, so between them it loses the time of one slide.
 const catch_distance = 150.0
@@ -126,6 +134,8 @@ fn Director.shoot(edit self) {
 }
 
 fn Director.wait(edit self, ticks: Int) {
+  claim @frames.size >= old @frames.size
+
   for _ in 0..ticks { @shoot() }
 }
 
@@ -253,6 +263,8 @@ fn Director.flank(self, ground: Placement) -> Point {
 
 // A stranger walks in, draws the suitcase onto the ledge, and notices something.
 fn Director.meet(edit self, lap: Int, visit: Visit) {
+  claim @frames.size >= old @frames.size
+
   ridden = @riding else panic("the last stranger let the suitcase go")
   @wait(ride_ticks - ridden - crossing_ticks - greeting_ticks)
   @now.lap = lap
@@ -290,6 +302,8 @@ fn Director.meet(edit self, lap: Int, visit: Visit) {
 }
 
 fn Director.oblige(edit self, deed: Deed) {
+  claim @frames.size >= old @frames.size
+
   @wait(28)
   for part in parts(6) {
     @now.noticing = 1.0 - part
@@ -302,6 +316,8 @@ fn Director.oblige(edit self, deed: Deed) {
 
 // Slides the suitcase back onto the belt.
 fn Director.release(edit self) {
+  claim @frames.size >= old @frames.size
+
   @approach(@flank(@now.ground), 1.0)
   @move_hand(@touching(@flank(@now.ground)), ticks: 7)
   for part in parts(9) {
@@ -315,6 +331,8 @@ fn Director.release(edit self) {
 }
 
 fn Director.leave(edit self) {
+  claim @frames.size >= old @frames.size
+
   from = @now.pose.hand
   for part in parts(32) {
     wave = waving.plus(point(16.0 * (3.0 * tau * part).sin(), 0.0))
@@ -332,6 +350,7 @@ fn Director.leave(edit self) {
 
 pub fn Film.new(visits: [Visit]) -> Film {
   require visits.size > 0
+  claim result.has_laps_in_order()
 
   opening = visits[0].found
   (ground, angle) = (carousel.place(0.0), F64(luggage.tilt(opening.suitcase)))
@@ -347,6 +366,15 @@ pub fn Film.new(visits: [Visit]) -> Film {
 
   var timings = List<Timing>()
   for lap, visit in visits {
+    invariant timings.size == lap
+    invariant if lap == 0 {
+      director.frames.size == 0
+    } else {
+      timings[0].begins == 0 and timings[lap - 1].begins <= director.frames.size
+    }
+
+    invariant every i in 1..timings.size { timings[i - 1].begins <= timings[i].begins }
+
     begins = director.frames.size
     director.oblige(visit.deed)
     director.release()

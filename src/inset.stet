@@ -19,8 +19,15 @@ const within_reach = 170.0
 // How far the gap has gone at each tick. It goes round twice a lap, and is within the owner's reach
 // just when a stranger has the suitcase in front of them.
 fn gap_distances(whole: Film) -> List<F64> {
+  claim if whole.has_laps_in_order() { result.size == whole.frames.size }
+
   var distances = List<F64>()
   for lap, timing in whole.timings {
+    invariant if whole.has_laps_in_order() {
+      distances.size
+        == if lap < whole.timings.size { whole.timings[lap].begins } else { whole.frames.size }
+    }
+
     ends = if whole.timings.get(lap + 1) is some(next) { next.begins } else { whole.frames.size }
     for tick in timing.begins..ends {
       distances.push(

@@ -40,6 +40,8 @@ fn lines_of(sentences: [Text]) -> List<Content> {
 }
 
 pub fn Margin.new(visits: [Visit], film: Film) -> Margin {
+  claim result.ticks == film.frames.size
+
   paragraphs = List.filled_by(visits.size, lap => lines_of(notes.for_lap(lap, visits[lap], film)))
   spare = bottom - top - line_height * F64(paragraphs.sum(lines => lines.size)) - 12.0
   gap = min(spare / F64(visits.size - 1), 34.0)
@@ -137,6 +139,8 @@ fn between(from: Hand, to: Hand, elapsed: Int, ticks: Int) -> Hand {
 
 // The hand at each tick of the loop.
 pub fn Margin.hands(self) -> List<Hand> {
+  claim result.size == @ticks
+
   var jobs = List<(Int, Hand)>()
   for tick in 0..@ticks {
     if @busy_hand(tick) is some(hand) { jobs.push((tick, hand)) }

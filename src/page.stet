@@ -104,6 +104,12 @@ fn picture(story: Story, seconds: Int?) -> List<Html> {
 
 // The loop lasts for `seconds`, or else for as long as the story takes at the usual tempo.
 pub fn svg(story: Story, seconds: Int? = none) -> Text {
+  // All the samples of each keyed animation take just as long as the slot.
+  claim before track.Tempo.animation(tempo, _, samples) {
+    if seconds is some(length) { tempo.ticks == samples.size and tempo.seconds == length }
+  }
+
+  // The belt, the draught and the lap times keep to the slot too, or else to the usual tempo.
   claim before track.Tempo.seconds_for(tempo, _) {
     if seconds is some(length) { tempo.seconds == length } else { tempo == track.usual_tempo }
   }

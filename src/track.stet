@@ -12,7 +12,7 @@ pub const usual_tempo = Tempo { ticks: ticks_per_second, seconds: 1 }
 pub fn Tempo.seconds_for(self, ticks: Int) -> F64 { F64(ticks * @seconds) / F64(@ticks) }
 
 // The numbers that an attribute has at one tick.
-type Sample = List<F64>
+pub type Sample = List<F64>
 
 data Key { tick: Int, sample: Sample }
 
@@ -65,12 +65,12 @@ fn keys(samples: [Sample], tolerance: F64) -> List<Key> {
 }
 
 // `places` is how many decimal places a viewer could notice.
-table Attribute | element: Str                      | places: Int {
-  position      | "animateTransform attributeName='transform' type='translate'" | 1
-  angle         | "animateTransform attributeName='transform' type='rotate'" | 1
-  scale         | "animateTransform attributeName='transform' type='scale'" | 3
-  opacity       | "animate attributeName='opacity'" | 2
-  points        | "animate attributeName='points'"  | 1
+pub table Attribute | element: Str                      | places: Int {
+  position          | "animateTransform attributeName='transform' type='translate'" | 1
+  angle             | "animateTransform attributeName='transform' type='rotate'" | 1
+  scale             | "animateTransform attributeName='transform' type='scale'" | 3
+  opacity           | "animate attributeName='opacity'" | 2
+  points            | "animate attributeName='points'"  | 1
 }
 
 // How far what's played may stray from the samples. An opacity has to be exact, or something that
@@ -79,7 +79,7 @@ fn Attribute.tolerance(self) -> F64 {
   if self == :opacity { 0.0 } else { 3.0 / F64(10.pow(@places)) }
 }
 
-fn Tempo.animation(self, attribute: Attribute, samples: [Sample]) -> Html {
+pub fn Tempo.animation(self, attribute: Attribute, samples: [Sample]) -> Html {
   kept = keys(samples, attribute.tolerance())
   values = kept.map(key => key.sample.map(value => number(value, attribute.places)).join(" "))
   times = kept.map(key => number(F64(key.tick) / F64(samples.size), 6))
