@@ -120,5 +120,5 @@ pub proof fn queue_tells_seed(one: u64, other: u64) {
 
   // So the scattered seeds have the same remainder, and scattering can be undone.
   scatter_is_undone(one)
-  scatter_is_undone(other)
+  scatter_is_undone(other)  // It's undone for each seed, so that the two can be compared.
 }
