@@ -60,12 +60,18 @@ For any story that the program returns:
   wishes, and finding that lap, are only tested.
 - Without `--cast`, another seed's story has a different chain of people, unless the two seeds
   differ by a multiple of 57,657,600.
+- It's the same with `--seconds` as without, and so are its cities and whether it's "to order".
 
 The keys chosen for an animation are proved to span the whole loop, to go forward in time, to have
 the values of their own ticks, and to end with the value that they began with.
 
-The proofs stop there. They say nothing of the film, the picture, the notes, or what the words of a
-reason mean.
+For a picture that's fitted to N seconds, it's proved that the film keeps every frame and gains none,
+and that every keyed animation is given a tempo at which it takes exactly N seconds. That's all of
+them but the sliding dashes of the belt and the draught. Reading N, and writing the lengths into the
+file, are only tested.
+
+The proofs stop there. They say nothing more of the film, the picture or the notes, or of what the
+words of a reason mean.
 
 ## What's only tested
 - **The story.** There is one for each seed that was tried. In all 1,697 possible loops the lost
@@ -73,6 +79,9 @@ reason mean.
 - **The wishes.** Every set of things, with every length and with casts of six to ten, is refused
   just when no loop has room for it. Examples test the other refusals, who makes way for the cast,
   that a story which already fits is kept, that the luggage is the seed's, and the words "to order".
+- **The slot.** Just 60 to 300 are accepted. In a sample of files the loop lasts that long, with the
+  belt and the draught in step, and outside the margin it shows what the usual one does. One that
+  lasts that long already is unchanged. Every loop's notes are tried in one slot each, for true times.
 - **The film,** in every loop, and with every stranger in every kind of encounter, though not with
   every cast. It follows the story, its last frame is its first, nothing jumps, and nothing moves
   without a hand on it, apart from the belt's carrying and the suitcase's shivering. What's lent is
@@ -85,7 +94,7 @@ reason mean.
   In every loop, a posture that it speaks of is one that the stranger finds or leaves, and a thing
   that's said to hold the handle, or be held by it, is drawn there.
 - **The written file,** which the tests play back with a small SVG player of their own. They use a
-  sample of stories that has every stranger, deed and sign.
+  sample of stories that has every stranger, deed and sign, and the shortest and longest slots.
   - At every tick the suitcase and each thing are where the film has them. So is the stranger's
     hand, whenever it's at work.
   - The bubble holds the reason until the kindness is done, and then the farewell.
@@ -104,8 +113,8 @@ reason mean.
     the blanket, in any arrangement.
 - **A picked seed.** Words and pictures both tell it, printed or saved, and it makes the same story
   again.
-- **The built program's files,** for a few seeds. They're well formed, refer to nothing outside
-  themselves, and have no seam in Chromium. No other browser has been tried.
+- **The built program's files,** for a few seeds and slots. They're well formed, refer to nothing
+  outside themselves, and have no seam in Chromium. No other browser has been tried.
 
 That a drawing looks like what it's meant to be, and that a reason is a good one for its deed, were
 only checked by eye.
@@ -115,7 +124,8 @@ All of these are in src/.
 - The story: `scene` (what can change), `reasons` (why), `chain` (the loops), `cast` and `story`.
 - The wishes: `wishes` reads or refuses them, `city` has the rules for names, and `casting` makes
   room for the cast.
-- The timing: `film` acts the story out in ticks, and `notes` and `observer` write it up.
+- The timing: `film` acts the story out in ticks, `track` has the tempo that turns those into
+  seconds, and `notes` and `observer` write it up.
 - The picture: `page` puts together `hall`, `carousel`, `action`, `margin` and `inset`, which draw
   with `pencil` and `handwriting`, and animate with `track`.
 - Helpers for the tests: `showings.tests` films every loop, `screenings.tests` writes whole files,
