@@ -45,33 +45,32 @@ The story, the cities and the luggage are those that the seed and wishes give an
 make a picture "to order", and it changes nothing with `--words`.
 
 ## What's proved
-For any story that the program returns:
+For any story that the program makes:
 - Each stranger finds things just as the last one left them, and the first finds them as the last
   of all left them. So everything ends up back where it began, down to the ribbon.
 - Each kindness moves one thing, from where it really is, and nothing else. Nobody simply reverses
   the kindness before, or tips the suitcase while the umbrella or the blanket is on it.
-- What each stranger notices is the mark of the last kindness, which is in view and wasn't before.
-  "In view" is by the story's own rules (`Scene.shows`). Their reason is the one that's on file for
-  answering that mark as they do.
-- It has seven to nine laps, no stranger comes twice, and its two cities differ. That a seed's own
-  two differ is checked on every call.
-- It grants the wishes that were read from the command line: the cities, the length, each thing
-  lent, each named stranger, and each giver on the first lap that lends their gift. Reading the
-  wishes, and finding that lap, are only tested.
-- Without `--cast`, another seed's story has a different chain of people, unless the two seeds
-  differ by a multiple of 57,657,600.
-- It's the same with `--seconds` as without, and so are its cities and whether it's "to order".
+- Each stranger notices something that the last kindness brought into view, going by the story's
+  own list of what hides what. They give the reason that was written for that sight and their deed.
+- It has seven to nine laps, no stranger comes twice, and its two cities differ. For a seed's own
+  two cities, that's checked on every run.
+- It has the cities, the length and the strangers that were wished for. Each thing that was wished
+  for is lent, and its giver is the first to lend it. Which kindnesses count as lending a thing,
+  and which of those comes first, are only tested.
+- Without `--cast`, two seeds have different chains of people, unless they differ by a multiple of
+  57,657,600.
+- `--seconds` doesn't change the story, its cities or whether it's "to order".
 
-The keys chosen for an animation are proved to span the whole loop, to go forward in time, to have
-the values of their own ticks, and to end with the value that they began with.
+For the picture:
+- Fitting it to a slot drops no frame and adds none.
+- With `--seconds N`, everything that moves is set to a speed at which its loop takes N seconds.
+  For the belt and the draught, that's only tested.
+- Each movement runs forward in time, and ends where it began. That it gets back there without a
+  jump, so that the loop has no seam, is only tested.
 
-For a picture that's fitted to N seconds, it's proved that the film keeps every frame and gains none,
-and that every keyed animation is given a tempo at which it takes exactly N seconds. That's all of
-them but the sliding dashes of the belt and the draught. Reading N, and writing the lengths into the
-file, are only tested.
-
-The proofs stop there. They say nothing more of the film, the picture or the notes, or of what the
-words of a reason mean.
+The proofs don't cover reading the command line, or writing the words and the SVG file, including the
+lengths of time in it. Nor do they cover what the picture shows, whether the notes are true, or what
+a reason's words mean.
 
 ## What's only tested
 - **The story.** There is one for each seed that was tried. In all 1,697 possible loops the lost
