@@ -91,6 +91,35 @@ test "an umbrella isn't said to be on the handle, whether the suitcase lies or s
     """)
 }
 
+test "a suitcase that's lying on the carousel isn't said to be on the floor" with scenarios {
+  expect_words(2, """
+    A suitcase for Dhaka goes round and round in Dakar.
+    1. A tourist lent it sunglasses: "Strap hanging out. Best not be recognised."
+    2. A gardener stood it upright: "Sunglasses! A film star can't be seen lying down."
+    3. A child gave it a flower: "Standing there waiting for someone? Take a flower."
+    4. A chef bound its strap with a ribbon: "A flower for your date, and your strap torn!"
+    5. A tailor took its sunglasses off: "A bandage? Let me look at your eyes."
+    6. A cleaner laid it down to rest: "Look at those tired clasps. Bed."
+    7. A guard put its flower in water: "Laid out with a flower? It's not your funeral."
+    8. A nurse took the ribbon off its strap: "No flower to hold in now. Let's ease that strap."
+    Everything is as it began.
+    """)
+
+  expect_words(14, """
+    A suitcase for Riga goes round and round in Rio.
+    1. A cleaner lent it sunglasses: "Strap hanging out. Best not be recognised."
+    2. A nurse gave it a hat: "Sunglasses? In that much sun, you need a hat."
+    3. A climber stood it upright: "A hat! A gentleman, and left lying about."
+    4. A bride tied a ribbon to its handle: "Standing so nicely! You get a prize ribbon."
+    5. A grandmother mended its strap with the bow: "A good ribbon, and a strap that needs it more."
+    6. A painter took its sunglasses off: "A bandage? Let me look at your eyes."
+    7. A tourist laid it down to rest: "Look at those tired clasps. Bed."
+    8. A nun took its hat off: "Having a lie down? No hats in bed."
+    9. A sailor took the ribbon off its strap: "The dent's up here. They bandaged the wrong end."
+    Everything is as it began.
+    """)
+}
+
 test "large seeds have their stories too" with scenarios {
   expect_words(115315200, """
     A suitcase for Corfu goes round and round in Cork.
