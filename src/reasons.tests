@@ -1,7 +1,7 @@
 import ./geometry { Placement, point }
 import ./luggage
 import ./props
-import ./scene { Spot, Thing }
+import ./scene { Scene, Spot, Thing }
 import ./showings { castings }
 import ./signs
 import ./story { Visit }
@@ -109,4 +109,55 @@ test "a posture that a reason speaks of is one that the stranger finds or leaves
       }
     }
   }
+}
+
+// The word that each preposition of place leads to, such as "hat" in "under that heavy hat".
+fn places_in(words: Str) -> List<Text> {
+  prepositions =
+    "on onto upon in into inside under beneath over above below behind beside near by at"
+
+  passed_over = "a an the this that those these your all much poor tired heavy bright"
+  words.split_in(ascii_set(".,!?")).flat_map(clause => {
+    said = words_of(clause).filter(word => not word.is_empty() and not has_any(word, passed_over))
+    List
+      .filled_by(said.size, at => at)
+      .filter(at => at > 0 and has_any(said[at - 1], prepositions))
+      .map(at => said[at])
+  })
+}
+
+expect places_in("Hat on, and left on the floor under that heavy hat!") == ["floor", "hat"]
+
+// Whether the picture of a scene has the suitcase, or something of its own, in this place. Look at
+// the picture before you add one.
+fn Scene.bears_out(self, place: Str) -> Bool {
+  match place {
+    "feet" | "top" => @has(:upright)
+    "bed" => @has(:lying)
+    "bandage" => @has(:ribbon_on_strap)
+    "scarf" => @has(:scarf_wrapped)
+    "blanket" | "covers" => @has(:scarf_spread)
+    "hat" => @has(:hat_worn)
+    "umbrella" | "there" => @has(:umbrella_open)
+    "jar" | "water" => @has(:flower_on_rack)
+    "shelf" => @has(:bear_on_rack)
+    "disguise" => @has(:glasses_worn)
+    // The speaker, the suitcase and its parts are always there.
+    "me" | "you" | "yourself" | "strap" | "clasps" | "eyes" | "head" | "bump" => true
+    // The hall is lit, and on every lap the belt goes through the draught from the vent.
+    "lights" | "draught" => true
+    // These aren't places, as in "at once" and "tucked in for the night".
+    "once" | "now" | "for" | "with" | "love" | "holiday" | "sun" | "something" => true
+    else => false
+  }
+}
+
+test "a place that a reason speaks of is one that the stranger finds or leaves" {
+  untrue = occasions().filter(visit => {
+    not places_in(visit.reason).all(place => {
+      visit.found.bears_out(place) or visit.left().bears_out(place)
+    })
+  })
+
+  expect Set.of(untrue.map(visit => visit.reason)).keys() == []
 }
