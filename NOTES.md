@@ -23,6 +23,8 @@ None.
     plays faster or slower, with nothing cut and no pause added, and every rule above still holds.
 11. `--seconds` never changes the story, the cities, the luggage, the words or the line under the
     title. Without it, or if the loop lasts that long anyway, the file is the seed's and wishes' own.
+12. A reason never puts the suitcase, or anything else, where the picture doesn't show it. Calling
+    its rest "bed" is fine.
 
 ## Other rules
 - The pilot, the child, the cleaner and the nurse are one possible chain, and needn't be in the
@@ -30,8 +32,7 @@ None.
 - Every story uses the ribbon, and both stands the suitcase up and lays it down. No stranger,
   kindness or arrangement comes twice, and all the lost property is on the rack at the start.
 - Anyone may do any kindness, but a seed prefers a story that's in character for its people.
-- A stranger says their reason aloud, and the thing that they've noticed is ringed in red. A reason
-  doesn't put a thing where the picture doesn't show it.
+- A stranger says their reason aloud, and the thing that they've noticed is ringed in red.
 - The suitcase shivers under the air vent whenever it hasn't got the scarf. The last note is always
   "Subject seems cold."
 - A lap is timed from when one stranger lets the suitcase go until the next one does. Tilt is

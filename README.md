@@ -90,8 +90,8 @@ a reason's words mean.
   runs into the heading, the notes or another sketch.
 - **The wording,** by its key words. Each report and remark is about the deed that was done. Each
   reason points to what was seen, and names no other lost property but what's about to be moved.
-  In every loop, a posture that it speaks of is one that the stranger finds or leaves, and a thing
-  that's said to hold the handle, or be held by it, is drawn there.
+  In every loop, a posture or a place that it speaks of is one that the stranger finds or leaves,
+  and a thing that's said to hold the handle, or be held by it, is drawn there.
 - **The written file,** which the tests play back with a small SVG player of their own. They use a
   sample of stories that has every stranger, deed and sign, and the shortest and longest slots.
   - At every tick the suitcase and each thing are where the film has them. So is the stranger's

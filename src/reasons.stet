@@ -99,7 +99,7 @@ pub table reason(seen: Sign, deed: Deed) -> Str? {
   :fragile_label   | :furl_umbrella  => "Fragile! One gust, and that would blow you over."
 
   :hat             | :give_flower    => "A hat like that needs a buttonhole."
-  :hat             | :stand_up       => "A hat! A gentleman, and left on the floor."
+  :hat             | :stand_up       => "A hat! A gentleman, and left lying about."
   :hat             | :lay_down       => "Hat tipped to one side. Siesta, is it?"
   :hat             | :lend_glasses   => "A sun hat! You'll want these as well."
   :hat             | :furl_umbrella  => "With a hat on, you've no need of an umbrella."
@@ -173,7 +173,7 @@ pub table reason(seen: Sign, deed: Deed) -> Str? {
   :bear_on_shelf   | :free_strap     => "Your bear's gone. Let it all out."
 
   :glasses         | :lay_down       => "Sunglasses! You're on holiday. Lie back."
-  :glasses         | :stand_up       => "Sunglasses! A film star, and on the floor."
+  :glasses         | :stand_up       => "Sunglasses! A film star can't be seen lying down."
   :glasses         | :lend_hat       => "Sunglasses? In that much sun, you need a hat."
   :glasses         | :open_umbrella  => "Sunglasses? You'll want a parasol."
   :glasses         | :unwrap_scarf   => "Sunglasses, so it's summer. Scarf off."

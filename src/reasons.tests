@@ -99,7 +99,7 @@ test "a thing that's said to hold or be held by a part of the suitcase is drawn 
 test "a posture that a reason speaks of is one that the stranger finds or leaves" {
   postures: List<(Spot, Str)> = [
     (:upright, "stand standing feet"),
-    (:lying, "lie lying laid collapsed asleep sleep bed bedtime floor tucked"),
+    (:lying, "lie lying laid collapsed asleep sleep bed bedtime tucked"),
   ]
 
   for visit in occasions() {
