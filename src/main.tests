@@ -228,7 +228,7 @@ fn expect_refused(arguments: Str, at_fault: [Str], hint: Str) {
   refused = run_command("{arguments} --out saved")
   expect refused.exit_code == 2 and refused.stdout == "" and read_file("saved") is none
   expect refused.stderr.contains(hint)
-  for option in ["--for", "--in", "--with", "--laps", "--cast", "--seconds"] {
+  for option in ["--seed", "--out", "--for", "--in", "--with", "--laps", "--cast", "--seconds"] {
     expect refused.stderr.contains(option) == at_fault.has(option)
   }
 }
@@ -442,5 +442,60 @@ test "a bad slot is refused, along with any other faults" with scenarios {
     for hint in [range, "only one"] {
       expect_refused("--seconds 90 --seconds 59", ["--seconds"], hint)
     }
+  })
+}
+
+// Checks that nothing is made, and that the refusal has just these lines, in any order.
+fn expect_faults(arguments: Str, faults: [Str]) {
+  refused = run_command(arguments)
+  expect refused.exit_code == 2 and refused.stdout == ""
+  expect refused.stderr.lines().map(line => Text(line)).sorted()
+    == faults.map(fault => "suitcase: {fault}").sorted()
+}
+
+const seed_range = "--seed takes a whole number from 0 to 18446744073709551615"
+const slot_range = "--seconds takes a whole number from 60 to 300"
+const laps_range = "--laps takes 7, 8 or 9"
+
+test "a bad seed is refused with its range, along with any other faults" with scenarios {
+  with_tool(() => {
+    expect_faults("--seed x --seconds 20 --laps 6", [seed_range, slot_range, laps_range])
+    expect_faults("--seed 18446744073709551616 --laps 6 --words", [seed_range, laps_range])
+    for seed in ["+5", "-0", "-1", "0x10", "1_000", "' 5'", "5.0", "''"] {
+      expect_faults("--seed {seed}", [seed_range])
+    }
+
+    expect run_command("--seed 007 --words") == run_command("--seed 7 --words")
+  })
+}
+
+test "a bad value is refused whether it comes before a good one or after" with scenarios {
+  with_tool(() => {
+    for arguments in ["--seed 0 --laps 7 --laps 6", "--seed 0 --laps 6 --laps 7"] {
+      expect_faults(arguments, [
+        laps_range,
+        "--laps was given different values, and takes only one",
+      ])
+    }
+
+    expect_refused("--for Oslo --for 123", ["--for"], "up to 20 characters")
+    expect run_command("--for Oslo --for 123") == run_command("--for 123 --for Oslo")
+  })
+}
+
+test "a stray word is quoted, with the advice to put a name in quotation marks" with scenarios {
+  stray = `"York" doesn't belong to any option. A name with a space needs quotation marks`
+  with_tool(() => {
+    expect_faults("--seed 0 --for New York --words", [stray])
+    expect_faults("--seed x --for New York --laps 6", [seed_range, stray, laps_range])
+  })
+}
+
+test "an option whose value is left out is told its range, and doesn't swallow the next"
+    with scenarios {
+  with_tool(() => {
+    expect_faults("--seed 0 --seconds --out slot.svg", [slot_range])
+    expect read_file("slot.svg") is none
+    expect_faults("-s --seconds --laps 6", [seed_range, slot_range, laps_range])
   })
 }
