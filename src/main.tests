@@ -499,3 +499,54 @@ test "an option whose value is left out is told its range, and doesn't swallow t
     expect_faults("-s --seconds --laps 6", [seed_range, slot_range, laps_range])
   })
 }
+
+// Pieces of a command line, each with the start of the line that its fault earns, if it has one.
+table Piece      | typed: Str         | fault: Str = "" {
+  seed           | "--seed 3"
+  short_seed     | "-s3"
+  bad_seed       | "-s x"             | "--seed takes a whole number from 0 to"
+  no_seed        | "--seed"           | "--seed takes a whole number from 0 to"
+  out            | "-o saved"
+  right_city     | "--for Oslo"
+  bad_right_city | "--for=123"        | "--for takes a name"
+  no_right_city  | "--for"            | "--for takes a name"
+  bad_wrong_city | "--in -Lima"       | "--in takes a name"
+  unquoted_city  | "--in New York"    | "\"York\" doesn't belong"
+  stray_number   | "--words -8"       | "\"-8\" doesn't belong"
+  stray_nothing  | "--words ''"       | "\"\" doesn't belong"
+  bad_things     | "--with cake"      | "--with has no thing called \"cake\""
+  no_things      | "--with"           | "--with has no thing called \"\""
+  laps           | "--laps 8"
+  bad_laps       | "--laps 6"         | "--laps takes 7, 8 or 9"
+  no_laps        | "--laps"           | "--laps takes 7, 8 or 9"
+  bad_cast       | "--cast astronaut" | "--cast has no stranger called \"astronaut\""
+  no_cast        | "--cast"           | "--cast has no stranger called \"\""
+  seconds        | "--seconds=90"
+  bad_seconds    | "--seconds 20"     | "--seconds takes a whole number from 60 to 300"
+  no_seconds     | "--seconds"        | "--seconds takes a whole number from 60 to 300"
+}
+
+// Checks that each piece's fault has a line, and that nothing else is blamed but a clash of values.
+fn expect_each_fault(pieces: [Piece]) {
+  ran = run_command(pieces.map(piece => piece.typed).join(" ") + " --words")
+  faults = pieces.filter(piece => piece.fault != "").map(piece => "suitcase: {piece.fault}")
+  lines = ran.stderr.lines()
+  expect faults.filter(fault => not lines.any(line => line.starts_with(fault))) == []
+  if faults.is_empty() {
+    expect ran.exit_code == 0 and ran.stderr == ""
+  } else {
+    expect ran.exit_code == 2 and ran.stdout == "" and read_file("saved") is none
+    for line in lines {
+      expect faults.any(fault => line.starts_with(fault)) or line.contains("different values")
+    }
+  }
+}
+
+test "no piece of a command line hides the fault of another, before it or after" with scenarios {
+  pieces = [each(Piece.all), each(Piece.all)]
+  with_tool(() => expect_each_fault(pieces))
+}
+
+test "a refusal names every fault, however many there are" (pieces: List<Piece>) with scenarios {
+  with_tool(() => expect_each_fault(pieces))
+}
