@@ -52,49 +52,64 @@ pub data Request {
 // Each fault names its options, and says what would be accepted.
 pub data Refusal { faults: List<Text> }
 
-// An option's value. Keeping only the last of several would drop a wish.
-fn only_value(option: Str, values: [Text], edit faults: List<Text>) -> Text? {
-  first = try values.first()
-  if values.any(value => value != first) {
+// Reads every value of an option that takes only one, so that none is dropped and no fault depends
+// on their order. Returns the good ones. `accepted` says in words which those are.
+pub fn read_values<T>(
+  option: Str,
+  values: [Text],
+  accepted: Str,
+  parse: pure fn(Text) -> T?,
+  edit faults: List<Text>,
+) -> List<T> {
+  if values.any(value => value != values[0]) {
     faults.push("{option} was given different values, and takes only one")
   }
 
-  first
+  good = values.filter_map(parse)
+  if good.size < values.size { faults.push("{option} takes {accepted}") }
+  good
 }
 
-fn read_city(option: Str, values: [Text], edit faults: List<Text>) -> Text? {
-  name = try only_value(option, values, edit faults)
-  if city.is_name(name) { return name }
+fn read_cities(option: Str, values: [Text], edit faults: List<Text>) -> List<Text> {
+  accepted = "a name of up to {city.max_characters} characters that begins and ends with a "
+    + "letter. It may have spaces, hyphens, apostrophes, full stops, a to z and {city.accents}, "
+    + "in either case"
 
-  faults.push(
-    "{option} takes a name of up to {city.max_characters} characters that begins and ends with a "
-      + "letter. It may have spaces, hyphens, apostrophes, full stops, a to z and {city.accents}, "
-      + "in either case"
+  read_values(
+    option,
+    values,
+    accepted,
+    name => if city.is_name(name) { name } else { none },
+    edit faults,
   )
-
-  none
 }
 
+fn number_within(text: Str, low: Int, high: Int) -> Int? {
+  if text.to_int() is some(number) and low <= number <= high { number } else { none }
+}
+
+// Returns the fewest that were asked for, which have the least room.
 fn read_laps(values: [Text], edit faults: List<Text>) -> Int? {
-  text = try only_value("--laps", values, edit faults)
-  if text.to_int() is some(laps) and min_laps <= laps <= max_laps { return laps }
-
-  faults.push("--laps takes 7, 8 or 9")
-  none
-}
-
-fn is_slot(text: Str) -> Bool {
-  text.to_int() is some(seconds) and min_seconds <= seconds <= max_seconds
+  read_values(
+    "--laps",
+    values,
+    "7, 8 or 9",
+    text => number_within(text, min_laps, max_laps),
+    edit faults,
+  ).min()
 }
 
 fn read_seconds(values: [Text], edit faults: List<Text>) -> Int? {
   claim if result is some(seconds) { 60 <= seconds <= 300 }
 
-  text = try only_value("--seconds", values, edit faults)
-  if values.all(value => is_slot(value)) { return text.to_int() }
-
-  faults.push("--seconds takes a whole number from {min_seconds} to {max_seconds}")
-  none
+  accepted = "a whole number from {min_seconds} to {max_seconds}"
+  read_values(
+    "--seconds",
+    values,
+    accepted,
+    text => number_within(text, min_seconds, max_seconds),
+    edit faults,
+  ).first()
 }
 
 // An option's lists, read as one.
@@ -133,32 +148,31 @@ fn read_things(lists: [Text], edit faults: List<Text>) -> List<Thing> {
   things
 }
 
-fn read_part(item: Str, edit faults: List<Text>) -> Part? {
-  (name, after_colon) = item.cut(':')
-  gift = if after_colon is some(typed) { read_gift("--cast", typed, edit faults) } else { none }
-  if Role.from_name(name) is some(role) { return Part { role, gift } }
-
-  faults.push("--cast has no stranger called \"{name}\". The strangers are {stranger_names()}")
-  none
-}
-
-fn read_cast(lists: [Text], edit faults: List<Text>) -> List<Part> {
-  var parts = List<Part>()
+// Returns the parts and their gifts. A gift counts even if there's a fault in its giver.
+fn read_cast(lists: [Text], edit faults: List<Text>) -> (List<Part>, List<Thing>) {
+  var parts = List<Part>(), givers = Map<Thing, Text>()
   for item in items(lists) {
-    part = read_part(item, edit faults) else continue
-    if parts.any(earlier => earlier.role == part.role) {
-      faults.push("--cast has {part.role.name} twice, and takes each stranger once")
+    (name, after_colon) = item.cut(':')
+    gift = if after_colon is some(typed) { read_gift("--cast", typed, edit faults) } else { none }
+    if gift is some(thing) and givers.get_or_insert(thing, name) != name {
+      faults.push_unique(
+        "--cast has two givers of the {gift_name(thing)}, and takes one for each thing"
+      )
+    }
+
+    role = Role.from_name(name) else {
+      faults.push("--cast has no stranger called \"{name}\". The strangers are {stranger_names()}")
       continue
     }
 
-    if part.gift is some(thing) and parts.any(earlier => earlier.gift == thing) {
-      faults.push("--cast has two givers of the {gift_name(thing)}, and takes one for each thing")
+    if parts.any(earlier => earlier.role == role) {
+      faults.push("--cast has {name} twice, and takes each stranger once")
+    } else {
+      parts.push(Part { role, gift })
     }
-
-    parts.push(part)
   }
 
-  parts
+  (parts, givers.keys())
 }
 
 fn check_room_for_cast(strangers: Int, laps: Int?, edit faults: List<Text>) {
@@ -189,21 +203,21 @@ fn check_room_for_things(listed: [Thing], given: [Thing], laps: Int?, edit fault
 // Fails with every fault, and not just the first.
 pub fn Request.wishes(self) -> Wishes {
   var faults = List<Text>()
-  right_city = read_city("--for", @right_city, edit faults)
-  wrong_city = read_city("--in", @wrong_city, edit faults)
-  if are_same_city(right_city, wrong_city) {
+  right_cities = read_cities("--for", @right_city, edit faults)
+  wrong_cities = read_cities("--in", @wrong_city, edit faults)
+  if right_cities.any(right => wrong_cities.any(wrong => city.is_same(right, wrong))) {
     faults.push("--for and --in take two cities that differ in more than capitals and accents")
   }
 
   listed = read_things(@things, edit faults)
   laps = read_laps(@laps, edit faults)
-  parts = read_cast(@cast, edit faults)
-  given = parts.filter_map(part => part.gift)
+  (parts, given) = read_cast(@cast, edit faults)
   check_room_for_cast(parts.size, laps, edit faults)
   check_room_for_things(listed, given, laps, edit faults)
   seconds = read_seconds(@seconds, edit faults)
 
   if not faults.is_empty() { fail Refusal { faults } }
+  (right_city, wrong_city) = (right_cities.first(), wrong_cities.first())
   things = listed + given.filter(thing => not listed.has(thing))
   Wishes { right_city, wrong_city, things, laps, cast: parts, seconds }
 }
