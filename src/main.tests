@@ -550,3 +550,17 @@ test "no piece of a command line hides the fault of another, before it or after"
 test "a refusal names every fault, however many there are" (pieces: List<Piece>) with scenarios {
   with_tool(() => expect_each_fault(pieces))
 }
+
+test "a second seed or file doesn't replace the first" with scenarios {
+  two_seeds = "--seed was given different values, and takes only one"
+  two_files = "--out was given different values, and takes only one"
+  with_tool(() => {
+    expect_faults("--seed 0 --out a.svg --out b.svg", [two_files])
+    expect_faults("--seed 0 -s 25 --words", [two_seeds])
+    expect_faults("-s 7 -s 07 -o a.svg --out ./a.svg --laps 6", [two_seeds, two_files, laps_range])
+    expect read_file("a.svg") is none and read_file("b.svg") is none
+
+    expect run_command("--seed 7 -s7 --out=a.txt -o a.txt --words") == CommandResult {}
+    expect read_file("a.txt") == run_command("--seed 7 --words").stdout
+  })
+}
