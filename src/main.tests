@@ -564,3 +564,37 @@ test "a second seed or file doesn't replace the first" with scenarios {
     expect read_file("a.txt") == run_command("--seed 7 --words").stdout
   })
 }
+
+// Two good values, by the word that the help has for an option's value.
+table two_values(option: Str, word: Str) -> (Str, Str) {
+  "--laps" | _        => ("7", "8")
+  _        | "N"      => ("60", "61")
+  _        | "FILE"   => ("one", "other")
+  _        | "CITY"   => ("Paris", "Rome")
+  _        | "THINGS" => ("bear", "hat")
+  _        | "PEOPLE" => ("bride", "guard")
+  _        | _        => panic("a new kind of value needs a row")
+}
+
+test "no option in the help drops one of two values: both are used, or the run is refused"
+    with scenarios {
+  with_tool(() => {
+    var tried = 0, dropping = List<Text>()
+    for line in run_command("--help").stdout.lines() {
+      [.., option, word] = line.trim().cut_text("  ").0.words().list() else continue
+      if not option.starts_with("--") { continue }
+
+      tried += 1
+      (one, other) = two_values(option, word)
+      rest = if option == "--seed" { "--words" } else { "--seed 0 --words" }
+      both = run_command("{rest} {option} {one} {option} {other}")
+      is_refused = both.exit_code == 2 and both.stdout == "" and both.stderr.contains(option)
+      if not (is_refused or (both.stdout.contains(one) and both.stdout.contains(other))) {
+        dropping.push(option)
+      }
+    }
+
+    expect tried >= 8
+    expect dropping == []
+  })
+}
