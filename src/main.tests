@@ -338,6 +338,7 @@ test "the help lists the strangers and the things" with scenarios {
   with_tool(() => {
     help = run_command("--help").stdout.words().list().join(" ")
     expect help.contains("--for CITY") and not help.contains("repeated")
+    expect help.starts_with("usage: suitcase [options] Draws")
     expect help.contains("--seconds N") and help.contains("60 to 300")
     expect help.contains(Role.all.map(role => role.name).join(", "))
     expect help.contains("ribbon, scarf, hat, umbrella, flower, bear, sunglasses")
