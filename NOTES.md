@@ -25,6 +25,8 @@ None.
     title. Without it, or if the loop lasts that long anyway, the file is the seed's and wishes' own.
 12. A reason never puts the suitcase, or anything else, where the picture doesn't show it. Calling
     its rest "bed" is fine.
+13. Nothing that's typed is silently dropped, and a refusal names every fault, in whatever order they
+    come. Only a misspelt option, a missing last value or a bad `--out` may be refused by itself.
 
 ## Other rules
 - The pilot, the child, the cleaner and the nurse are one possible chain, and needn't be in the
@@ -56,9 +58,15 @@ None.
   swap if they're already in the story, and otherwise in place of its stranger. Then each named
   stranger who's still missing, in the list's order, replaces the earliest who isn't named.
 - A city is written as it's typed, so `--for Malmö` is "to order" when the seed's own city is Malmo.
-- Repeated `--with` or `--cast` lists are joined. Two different values of `--for`, `--in`, `--laps` or
-  `--seconds` are refused. They're compared as typed, so 90 and 090 differ.
-- A refusal has a line for each fault, which names its options and says what would be accepted.
+- Repeated `--with` or `--cast` lists are joined. Two different values of any other option are
+  refused. They're compared as typed, so 90 and 090 differ, and so do a.svg and ./a.svg.
+- A refusal has a line for each fault, which names its options and says what would be accepted. A
+  stray word's line quotes it, and says that a name with a space needs quotation marks.
+- Each value of a repeated option is judged, by itself and against the other options. So is a gift
+  whose giver is unknown or named twice. An unknown thing or stranger takes up no room in a story.
+- An option that's followed by another option, or by nothing, is judged as if its value were empty.
+- A seed is written in digits alone, with no sign.
+- `--help` prints the help, and doesn't judge the values beside it.
 - The ribbon on the strap doesn't cover the city on the label.
 - A bubble's tail stops short of any hat and of the umbrella, and the bubble sits higher if that
   leaves too little tail.

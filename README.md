@@ -13,7 +13,11 @@ observer keeps notes in the margin, and in an inset the owner reaches toward a g
 
 Seed 0 begins with the pilot, the child, the cleaner and the nurse. A seed is any number from 0 to
 2^64 - 1. A loop lasts two minutes or so, unless it's fitted to a slot, and its file is about 1 MB.
-The exit code is 2 for a bad option, and 1 if the file can't be saved.
+
+The exit code is 1 if the file can't be saved. It's 2 if the command line is refused, and then nothing
+is made, and each fault has a line. A stray word is a fault, and so are two different values of any
+option but `--with` and `--cast`. A run with a misspelt option, a missing last value or a bad `--out`
+may be refused for that alone.
 
 ## Stories to order
 
@@ -78,6 +82,8 @@ a reason's words mean.
 - **The wishes.** Every set of things, with every length and with casts of six to ten, is refused
   just when no loop has room for it. Examples test the other refusals, who makes way for the cast,
   that a story which already fits is kept, that the luggage is the seed's, and the words "to order".
+- **Refusals.** In every pair from a list of good and faulty options, and in longer random mixes, each
+  fault has its line and nothing else is blamed. No option in the help drops one of two values.
 - **The slot.** Just 60 to 300 are accepted. In a sample of files the loop lasts that long, with the
   belt and the draught in step, and outside the margin it shows what the usual one does. One that
   lasts that long already is unchanged. Every loop's notes are tried in one slot each, for true times.
@@ -121,6 +127,7 @@ only checked by eye.
 ## Where things are
 All of these are in src/.
 - The story: `scene` (what can change), `reasons` (why), `chain` (the loops), `cast` and `story`.
+- The command line: `main` reads it, and `arguments` finds its faults.
 - The wishes: `wishes` reads or refuses them, `city` has the rules for names, and `casting` makes
   room for the cast.
 - The timing: `film` acts the story out in ticks, `track` has the tempo that turns those into

@@ -1,71 +1,18 @@
 import cli
 import io
+import ./arguments { Choices }
 import ./page
 import ./story { Story }
-import ./wishes { Refusal, Request, Wishes, read_values }
+import ./wishes { Refusal, Wishes }
 
 // Draws a looping SVG of a lost suitcase, and the strangers who look after it.
 data Options {
-  seed: List<cli.AnyText>,        // which story to tell (a random one if it's left out)
-  out: List<cli.File>,            // save to this file, and don't print
-  words: Bool,                    // tell the story in words, and don't draw it
-  right_city: List<cli.AnyText>,  // where the suitcase should be
-  wrong_city: List<cli.AnyText>,  // where it is
-  // have these lent, as in bear,hat
-  things: List<cli.AnyText>,
-  laps: List<cli.AnyText>,  // how long the story is: 7, 8 or 9
-  cast: List<cli.AnyText>,  // include these, as in nurse,cellist:bear (the cellist gives the bear)
-  seconds: List<cli.AnyText>,  // play faster or slower, so that a loop lasts this long: 60 to 300
-  strays: List<Text>,
+  seed: List<cli.AnyText>,  // which story to tell (a random one if it's left out)
+  out: List<cli.File>,      // save to this file, and don't print
+  choices: Choices,
 }
 
-Options is cli.Cli {
-  seed as "-s --seed N",
-  out as "-o --out FILE",
-  right_city as "--for CITY",
-  wrong_city as "--in CITY",
-  things as "--with THINGS",
-  laps as "--laps N",
-  cast as "--cast PEOPLE",
-  seconds as "--seconds N",
-  strays as "WORD"
-}
-
-fn texts(values: [cli.AnyText]) -> List<Text> { values.map(value => value.text()) }
-
-fn Options.request(self) -> Request {
-  Request {
-    right_city: texts(@right_city),
-    wrong_city: texts(@wrong_city),
-    things: texts(@things),
-    laps: texts(@laps),
-    cast: texts(@cast),
-    seconds: texts(@seconds),
-  }
-}
-
-// Returns the seed, if one was given, and the wishes. Fails with every fault.
-fn Options.order(self) -> (u64?, Wishes) {
-  var faults = List<Text>()
-  any_seed = "a whole number from 0 to {u64.max_value()}"
-  seeds = read_values("--seed", texts(@seed), any_seed, text => text.to_u64(), edit faults)
-  _ = read_values(
-    "--out",
-    @out.map(file => Text(file.text())),
-    "a file",
-    name => some(name),
-    edit faults,
-  )
-  for word in @strays {
-    faults.push(
-      "\"{word}\" doesn't belong to any option. A name with a space needs quotation marks"
-    )
-  }
-
-  wished = @request().wishes() catch refusal { fail Refusal { faults: faults + refusal.faults } }
-  if not faults.is_empty() { fail Refusal { faults } }
-  (seeds.first(), wished)
-}
+Options is cli.Cli { seed as "-s --seed N", out as "-o --out FILE" }
 
 // A seed that the program picks is short, so that it's easy to copy.
 const random_seeds = 1_000_000
@@ -80,23 +27,40 @@ fn print_help(usage: [LogLine]) {
   Console.print("strangers: {wishes.stranger_names()}")
 }
 
-fn main() -> u8 {
+// Returns the options, the seed if one was given, and the wishes.
+fn read_command_line() -> (Options, u64?, Wishes) {
+  given = Env.args()
+  words = given.map(word => word[..])
   options = cli.read<Options>("suitcase", prints_help: false) catch e {
-    if e.reason is not :help { return cli.report(e) }
-    print_help(e.help)
-    return 0
+    // std/cli misreads what follows an option that has no value, so other faults come first.
+    if e.reason is not :help | :no_path { _ = arguments.judge(words) }
+    fail e
   }
 
-  (seed, wished) = options.order() catch refusal {
-    for fault in refusal.faults { io.print_error("suitcase: {fault}") }
-    return 2
+  (seed, wished) = arguments.judge(words)
+  (options, seed, wished)
+}
+
+fn main() -> u8 {
+  (options, seed, wished) = read_command_line() catch e {
+    match e {
+      cli.Error(stop) => {
+        if stop.reason is not :help { return cli.report(stop) }
+        print_help(stop.help)
+        return 0
+      }
+      Refusal(refusal) => {
+        for fault in refusal.faults { io.print_error("suitcase: {fault}") }
+        return 2
+      }
+    }
   }
 
   story = Story(seed else u64(Random.below(random_seeds)), wished)
 
   // A picture always has its seed under the title. Words only tell one that the user didn't give.
   seed_line = if seed is none { "Seed {story.seed}.\n" } else { "" }
-  output = if options.words {
+  output = if options.choices.words {
     "{seed_line}{story.summary()}\n"
   } else {
     page.svg(story, wished.seconds)

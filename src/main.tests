@@ -498,6 +498,21 @@ test "an option whose value is left out is told its range, and doesn't swallow t
     expect_faults("--seed 0 --seconds --out slot.svg", [slot_range])
     expect read_file("slot.svg") is none
     expect_faults("-s --seconds --laps 6", [seed_range, slot_range, laps_range])
+    expect_refused("--seed --in -Lima", ["--seed", "--in"], "ends with a letter")
+    expect_faults("--seconds --out", [slot_range, "--out takes the name of a file"])
+
+    // After two dashes, nothing is an option.
+    expect run_command("-- --seconds --laps").stderr.lines().size == 2
+  })
+}
+
+test "a misspelt option or a bad file is named, even if nothing else is" with scenarios {
+  with_tool(() => {
+    expect_faults("--lapz 7 --seed x", ["unknown option --lapz. Did you mean --laps? (see --help)"])
+    for out in ["''", "-", "-x", "--words"] {
+      refused = run_command("--out {out} --seed x")
+      expect refused.exit_code == 2 and refused.stdout == "" and refused.stderr.contains("--out")
+    }
   })
 }
 
