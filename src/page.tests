@@ -1,7 +1,7 @@
 import unicode
 import ./luggage { Luggage }
 import ./pencil
-import ./player { Drawn, bounds }
+import ./player { Drawn, Player, bounds }
 import ./scene { Scene }
 import ./screenings { Region, Screening, fitted, present, region, screenings, screenings_of }
 import ./story { Visit }
@@ -180,4 +180,19 @@ test "the lost property starts on a rack, and the suitcase rides a carousel past
     at = frame.ground.at
     expect belt.low.x < at.x < belt.high.x and belt.low.y < at.y < belt.high.y
   }
+}
+
+test "seed 25's picture plays as it does alone when it's pasted after seed 0's" {
+  (first, second) = (svg(Story(0)), svg(Story(25)))
+  (alone, together) = (Player(second), Player(first + second))
+  (before, tick) = (Player(first).all_marks().size, 55 * track.ticks_per_second)
+  expect together.all_marks().size == before + alone.all_marks().size
+  for mark in alone.all_marks() {
+    expect together.outline(Drawn { first: before + mark.first }, tick) == alone.outline(mark, tick)
+  }
+
+  (note, _) = alone.marks_with("aria-label").first_where(mark => mark.1.ends_with("handle."))
+    else panic("the ribbon was fixed to the handle")
+
+  expect together.share_seen(Drawn { first: before + note.first }, tick) == 1.0
 }
