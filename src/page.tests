@@ -6,6 +6,7 @@ import ./scene { Scene }
 import ./screenings { Region, Screening, fitted, present, region, screenings, screenings_of }
 import ./story { Visit }
 import ./track
+import ./wishes { Part, Wishes }
 
 // What can be read in a part of the page as the loop begins.
 fn Screening.legible(self, within: Region) -> List<Text> {
@@ -195,4 +196,33 @@ test "seed 25's picture plays as it does alone when it's pasted after seed 0's" 
     else panic("the ribbon was fixed to the handle")
 
   expect together.share_seen(Drawn { first: before + note.first }, tick) == 1.0
+}
+
+// What comes after each `opening` in a file, as far as `closing`.
+fn names_after(file: Str, opening: Str, closing: Str) -> List<Text> {
+  file.split_text(opening).list()[1..].map(rest => Text(rest.cut_text(closing).0))
+}
+
+// A browser looks for an id in the whole page, and takes the first that it finds.
+test "a picture refers only to ids that it has, and that no other picture has" (seed: u8) {
+  set_time_limit(300s)
+  own = Story(u64(seed))
+  files = [
+    svg(own),
+    svg(own, 60),
+    svg(own, 61),
+    svg(Story(own.seed + 57_657_600)),
+    svg(Story(own.seed, Wishes { right_city: "Paris" })),
+    svg(Story(own.seed, Wishes { wrong_city: "Paris" })),
+    svg(Story(own.seed, Wishes { cast: [Part { role: :guard, gift: :bear }], laps: 9 })),
+  ]
+
+  var taken = Set<Text>()
+  for file in Set.of(files) {
+    ids = Set.of(names_after(file, " id='", "'"))
+    references = Set.of(names_after(file, "href='#", "'") + names_after(file, "url(#", ")"))
+    expect references.size > 0 and ids.has_all(references)
+    expect ids.intersection(taken).size == 0
+    taken.add_all(ids)
+  }
 }
