@@ -27,6 +27,7 @@ None.
     its rest "bed" is fine.
 13. Nothing that's typed is silently dropped, and a refusal names every fault, in whatever order they
     come. Only a misspelt option, a missing last value or a bad `--out` may be refused by itself.
+14. A picture plays the same, whatever other pictures from this program share its web page.
 
 ## Other rules
 - The pilot, the child, the cleaner and the nurse are one possible chain, and needn't be in the
@@ -70,3 +71,5 @@ None.
 - The ribbon on the strap doesn't cover the city on the label.
 - A bubble's tail stops short of any hat and of the umbrella, and the bubble sits higher if that
   leaves too little tail.
+- Two copies of the very same file have the same ids. Pasted into one page they play as one does
+  alone, so long as the page doesn't hide the first, or start or pause one without the other.

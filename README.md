@@ -13,6 +13,7 @@ observer keeps notes in the margin, and in an inset the owner reaches toward a g
 
 Seed 0 begins with the pilot, the child, the cleaner and the nurse. A seed is any number from 0 to
 2^64 - 1. A loop lasts two minutes or so, unless it's fitted to a slot, and its file is about 1 MB.
+The text of several pictures can be pasted into one web page, and each plays as it does alone.
 
 The exit code is 1 if the file can't be saved. It's 2 if the command line is refused, and then nothing
 is made, and each fault has a line. A stray word is a fault, and so are two different values of any
@@ -116,6 +117,9 @@ a reason's words mean.
   - A sample of long and accented names is written in full, inside the sign, the label, the inset
     and the margin. With the seeds' own cities, nothing that's lent covers the label's writing but
     the blanket, in any arrangement.
+- **Pictures on one page.** In a sample of files that differ in seed, wishes or slot, no two share an
+  id. Ids begin with a 64-bit hash of the picture, so a clash is unlikely, but not impossible. In
+  Chromium, a frame of each of four files is the same among the others as it is alone.
 - **A picked seed.** Words and pictures both tell it, printed or saved, and it makes the same story
   again.
 - **The built program's files,** for a few seeds and slots. They're well formed, refer to nothing

@@ -1,6 +1,7 @@
 // The notebook page, as a whole SVG file.
 import markup
 import random { Rng }
+import xxh
 import ./action
 import ./carousel
 import ./film { Film }
@@ -102,6 +103,16 @@ fn picture(story: Story, seconds: Int?) -> List<Html> {
   layers
 }
 
+// Pictures that are pasted into one web page share its ids. So each id, and each reference to one,
+// begins with a hash of the whole picture. No city's name can be taken for one: it has no = or #.
+fn with_own_ids(file: Str) -> Text {
+  prefix = "p{xxh.xxh64(file).hex(16)}_"
+  file
+    .replace(" id='", " id='{prefix}")
+    .replace("href='#", "href='#{prefix}")
+    .replace("url(#", "url(#{prefix}")
+}
+
 // The loop lasts for `seconds`, or else for as long as the story takes at the usual tempo.
 pub fn svg(story: Story, seconds: Int? = none) -> Text {
   // All the samples of each keyed animation take just as long as the slot.
@@ -128,5 +139,5 @@ pub fn svg(story: Story, seconds: Int? = none) -> Text {
 
     """
 
-  page.xml()
+  with_own_ids(page.xml())
 }

@@ -214,7 +214,7 @@ test "a picture refers only to ids that it has, and that no other picture has" (
     svg(Story(own.seed + 57_657_600)),
     svg(Story(own.seed, Wishes { right_city: "Paris" })),
     svg(Story(own.seed, Wishes { wrong_city: "Paris" })),
-    svg(Story(own.seed, Wishes { cast: [Part { role: :guard, gift: :bear }], laps: 9 })),
+    svg(Story(own.seed, Wishes { things: [:bear], cast: [Part { role: :guard, gift: :bear }] })),
   ]
 
   var taken = Set<Text>()

@@ -191,9 +191,15 @@ pub data Drawn { first: Int, count: Int = 1 }
 
 fn Player.tag(self, mark: Int) -> read Tag { @elements[@marks[mark].element].tag }
 
+// A whole file begins each of its ids in the same way, as far as an underscore.
+fn Player.id_prefix(self) -> Text {
+  named = @elements.first_where(element => element.tag.get("id").has('_')) else return ""
+  named.tag.get("id").cut('_').0 + "_"
+}
+
 // Finds each copy of a drawing, by its strokes and their colours.
 pub fn Player.copies(self, drawing: Html) -> List<Drawn> {
-  wanted = Player(drawing.text())
+  wanted = Player(drawing.text().replace("url(#", "url(#{@id_prefix()}"))
   count = wanted.marks.size
   var found = List<Drawn>()
   for first in 0..=@marks.size - count {
