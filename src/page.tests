@@ -226,3 +226,18 @@ test "a picture refers only to ids that it has, and that no other picture has" (
     taken.add_all(ids)
   }
 }
+
+// The room that the ink of a name leaves below "Welcome to", and inside the edge of the sign.
+fn room_on_sign(player: Player) -> (F64, F64) {
+  [sign] = player.copies(pencil.box(72.0, 168.0, 206.0, 74.0, :yellow)) else panic("it has a sign")
+  edge = bounds(player.outline(Drawn { first: sign.first }, 0))
+  welcome = player.inked(Drawn { first: sign.first + sign.count })
+  name = player.inked(Drawn { first: sign.first + sign.count + 1 })
+  sides = min(name.low.x - edge.low.x, edge.high.x - name.high.x)
+  (name.low.y - welcome.high.y, min(sides, edge.high.y - name.high.y))
+}
+
+test "a tall accent on a short name is clear of \"Welcome to\"" {
+  wished = Wishes { wrong_city: Text(each("Ñuñoa", "Évora", "Århus")) }
+  expect room_on_sign(Player(svg(Story(0, wished)))).0 > 2.0
+}

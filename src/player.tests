@@ -292,6 +292,13 @@ pub fn bounds(all: [Point]) -> Bounds {
   Bounds { low, high }
 }
 
+// The bounds of a mark that doesn't move, out to the edges of its line.
+pub fn Player.inked(self, mark: Drawn) -> Bounds {
+  middle = bounds(@outline(mark, 0))
+  reach = point(0.5, 0.5).times(numbers(@inherited(mark.first, "stroke-width"))[0])
+  Bounds { low: middle.low.minus(reach), high: middle.high.plus(reach) }
+}
+
 pub fn Bounds.centre(self) -> Point { @low.toward(@high, 0.5) }
 
 // Whether they overlap, or would with the width of the widest limb.
