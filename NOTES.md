@@ -1,7 +1,11 @@
 # Notes
 
 ## Open questions
-None.
+- In the margin's heading, an accented capital can touch the line above, as with `--for "Évora Monte"
+  --in "Île de France"`. So can plain letters, under the tail of a g or a y. Parting them needs
+  smaller writing or a taller heading for every name, and only the sign was asked for. Should it change?
+- One reason says "under all these bright lights" (seed 108), and no lamps are drawn. It's taken to
+  mean that the hall is lit, since no other wording was to change. Should it be reworded?
 
 ## What must always hold
 1. The loop has no seam. The last moment is the first, down to the last ribbon.
@@ -49,6 +53,8 @@ None.
 - A city's name is never cut short, and stays inside the sign, the label, the inset and the margin.
   It's written smaller if need be. The label may break it after a hyphen or at a space, and the
   margin gives each city a line if they don't fit on one.
+- On the sign, a name is clear of "Welcome to". One with an accent above a letter is written smaller
+  if need be, on the same baseline.
 - A curly apostrophe (’) counts as an apostrophe, and ø as an o with an accent. An accented letter
   has to be one character, and not a letter followed by a combining mark.
 - The names of things and strangers are in small letters, with no spaces around them.

@@ -117,6 +117,8 @@ a reason's words mean.
   - A sample of long and accented names is written in full, inside the sign, the label, the inset
     and the margin. With the seeds' own cities, nothing that's lent covers the label's writing but
     the blanket, in any arrangement.
+- **The sign.** A name is clear of "Welcome to" and inside the edge, with every letter at every
+  length, and in random mixes.
 - **Pictures on one page.** In a sample of files that differ in seed, wishes or slot, no two share an
   id. Ids begin with a 64-bit hash of the picture, so a clash is unlikely, but not impossible. In
   Chromium, a frame of each of four files is the same among the others as it is alone.

@@ -7,13 +7,17 @@ import ./handwriting { write, write_centred }
 import ./pencil { box, line, shade, shape }
 import ./track { Tempo }
 
+// How far a name may rise toward "Welcome to". Only an accent makes one taller than this.
+const headroom = 29.0
+
 fn sign(city: Str) -> Html {
   name = unicode.upper(city)
+  size = min(handwriting.fitted_size(name, 1.55, 190.0), headroom / handwriting.height(name))
   Html.join([
     line("104,140 104,168|246,140 246,168|92,140 118,140|234,140 260,140"),
     box(72.0, 168.0, 206.0, 74.0, :yellow),
     write_centred("Welcome to", point(175.0, 192.0), 0.8),
-    write_centred(name, point(175.0, 229.0), handwriting.fitted_size(name, 1.55, 190.0)),
+    write_centred(name, point(175.0, 229.0), size),
   ])
 }
 

@@ -113,8 +113,8 @@ fn accented_strokes(base: Char, mark: Char) -> List<Stroke> {
   // An accent takes the place of the dot.
   if base == 'i' { strokes.truncate(1) }
 
-  height = if mark == '\u{327}' { 0.0 } else if base is 'a'..='z' { 13.0 } else { 19.3 }
-  join = point(right_edge(strokes) / 2.0, height)
+  rise = if mark == '\u{327}' { 0.0 } else if base is 'a'..='z' { 13.0 } else { 19.3 }
+  join = point(right_edge(strokes) / 2.0, rise)
   outline = accent(mark) else panic("the program only writes accents that it has")
   for stroke in pencil.strokes(outline) {
     knots = stroke.knots.map(knot => Knot { ..knot, at: knot.at.plus(join) })
@@ -142,6 +142,19 @@ pub fn width(text: Str, size: F64) -> F64 {
   var total = 0.0
   for character in text.chars { total += advance(character) * size }
   total
+}
+
+// How far the text rises above its baseline, accents and all, at a size of 1.
+pub fn height(text: Str) -> F64 {
+  var top = 0.0
+  for character in text.chars {
+    if character == ' ' { continue }
+    for stroke in letter_strokes(character) {
+      for knot in stroke.knots { top = max(top, knot.at.y) }
+    }
+  }
+
+  top
 }
 
 // The largest size, up to `size`, at which the text is no wider than `room`.
