@@ -27,6 +27,11 @@ test "a bad seed is refused, and a file that can't be saved is reported" with sc
       exit_code: 1,
       stderr: "suitcase: \"missing/saved\": no such file or folder\n",
     }
+
+    expect run_command("--seed 0 --out missing/zero.svg") == CommandResult {
+      exit_code: 1,
+      stderr: "suitcase: \"missing/zero.svg\": no such file or folder\n",
+    }
   })
 }
 
@@ -118,6 +123,12 @@ test "a suitcase that's lying on the carousel isn't said to be on the floor" wit
     9. A sailor took the ribbon off its strap: "The dent's up here. They bandaged the wrong end."
     Everything is as it began.
     """)
+}
+
+test "a seed may begin with zeros, and be given twice" with scenarios {
+  with_tool(() => {
+    expect run_command("-s 025 --seed=025 --words") == run_command("--seed 25 --words")
+  })
 }
 
 test "large seeds have their stories too" with scenarios {
@@ -250,6 +261,32 @@ test "a story that has the things and the length is kept, and a taken city gives
   )
 }
 
+test "a city that's taken gives way, even if it was typed in capitals" with scenarios {
+  expect_told(
+    "--seed 0 --for MALTA",
+    "A suitcase for MALTA goes round and round in Malmo.\n{seed_0_laps}",
+  )
+}
+
+test "a story that lacks the things or the length gives way to one that has them" with scenarios {
+  expect_told(
+    "--seed 0 --with bear --laps 9",
+    """
+      A suitcase for Malmo goes round and round in Malta.
+      1. A pilot tied a ribbon to its handle: "Standing so nicely! You get a prize ribbon."
+      2. A child gave it a bear: "Tied up like a present, and no present for you?"
+      3. A cleaner laid it down to rest: "Got your bear? Then it's bedtime."
+      4. A nurse mended its strap with the bow: "Collapsed! It's the strap. This bow will mend it."
+      5. A nun wrapped it in a scarf: "Anyone in a bandage must be kept warm."
+      6. A sailor took the ribbon off its strap: "The scarf will hold you. No need for this knot."
+      7. A chef took its scarf off: "One loose end is enough. I'll hang up the scarf."
+      8. A cellist put the bear back: "Fragile, it says. No playing with bears."
+      9. A gardener stood it upright: "Bear's on the shelf, so it's morning. Up you get."
+      Everything is as it began.
+      """,
+  )
+}
+
 test "bad things and bad lengths are refused, and every option at fault is named" with scenarios {
   with_tool(() => {
     for things in ["''", "bear,", "glasses", "suitcase", "Bear"] {
@@ -318,6 +355,7 @@ test "a bad cast is refused, and so is one that no loop has room for" with scena
 
     expect_refused("--cast nurse:hat,nurse:bear", ["--cast"], "once")
     expect_refused("--cast nurse:hat,nun:hat", ["--cast"], "one for each thing")
+    expect_refused("--seed 0 --cast astronaut:hat,nun:hat --words", ["--cast"], "two givers")
     expect_refused("--cast {eight} --laps 7", ["--cast", "--laps"], "at most 7")
     expect_refused("--cast {eight},guard,bride", ["--cast"], "at most 9")
     expect_refused("--with hat,scarf --cast nurse:bear", ["--with", "--cast"], "at most two")
@@ -342,6 +380,29 @@ test "the help lists the strangers and the things" with scenarios {
     expect help.contains("--seconds N") and help.contains("60 to 300")
     expect help.contains(Role.all.map(role => role.name).join(", "))
     expect help.contains("ribbon, scarf, hat, umbrella, flower, bear, sunglasses")
+  })
+}
+
+test "the help has a line for each option" with scenarios {
+  help = """
+    usage: suitcase [options]
+    Draws a looping SVG of a lost suitcase, and the strangers who look after it.
+      -s, --seed N    which story to tell (a random one if it's left out)
+      -o, --out FILE  save to this file, and don't print
+      --words         tell the story in words, and don't draw it
+      --for CITY      where the suitcase should be
+      --in CITY       where it is
+      --with THINGS   have these lent, as in bear,hat
+      --laps N        how long the story is: 7, 8 or 9
+      --cast PEOPLE   include these, as in nurse,cellist:bear (the cellist gives the bear)
+      --seconds N     play faster or slower, so that a loop lasts this long: 60 to 300
+      -h, --help
+    things: ribbon, scarf, hat, umbrella, flower, bear, sunglasses
+    strangers: pilot, child, cleaner, nurse, nun, sailor, chef, cellist, gardener, tailor, grandmother, bride, guard, climber, tourist, painter
+    """
+
+  with_tool(() => {
+    expect run_command("--help") == CommandResult { stdout: "{help}\n" }
   })
 }
 
@@ -497,6 +558,7 @@ test "an option whose value is left out is told its range, and doesn't swallow t
   with_tool(() => {
     expect_faults("--seed 0 --seconds --out slot.svg", [slot_range])
     expect read_file("slot.svg") is none
+    expect_faults("--seed 0 --seconds --laps 6", [slot_range, laps_range])
     expect_faults("-s --seconds --laps 6", [seed_range, slot_range, laps_range])
     expect_refused("--seed --in -Lima", ["--seed", "--in"], "ends with a letter")
     expect_faults("--seconds --out", [slot_range, "--out takes the name of a file"])
@@ -509,6 +571,7 @@ test "an option whose value is left out is told its range, and doesn't swallow t
 test "a misspelt option or a bad file is named, even if nothing else is" with scenarios {
   with_tool(() => {
     expect_faults("--lapz 7 --seed x", ["unknown option --lapz. Did you mean --laps? (see --help)"])
+    expect_refused("--seed 0 --lapz 7 --words", ["--laps"], "unknown option --lapz")
     for out in ["''", "-", "-x", "--words"] {
       refused = run_command("--out {out} --seed x")
       expect refused.exit_code == 2 and refused.stdout == "" and refused.stderr.contains("--out")
