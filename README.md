@@ -133,8 +133,8 @@ only checked by eye.
 ## Where things are
 All of these are in src/.
 - The story: `scene` (what can change), `reasons` (why), `chain` (the loops), `cast` and `story`.
-- The command line: `main` reads it, and `arguments` finds its faults.
-- The wishes: `wishes` reads or refuses them, `city` has the rules for names, and `casting` makes
+- The command line: `arguments` takes each option from typed to accepted, and `main` acts on them.
+- The wishes: `wishes` says what may be asked, `city` has the rules for names, and `casting` makes
   room for the cast.
 - The timing: `film` acts the story out in ticks, `track` has the tempo that turns those into
   seconds, and `notes` and `observer` write it up.

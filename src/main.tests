@@ -402,7 +402,9 @@ test "the help has a line for each option" with scenarios {
     """
 
   with_tool(() => {
-    expect run_command("--help") == CommandResult { stdout: "{help}\n" }
+    for arguments in ["--help", "--laps 6 -h", "--for --out -x --help"] {
+      expect run_command(arguments) == CommandResult { stdout: "{help}\n" }
+    }
   })
 }
 

@@ -12,7 +12,7 @@ import ./puppet
 import ./scene { Deed, Sign, Spot }
 import ./showings
 import ./story { Story, Visit }
-import ./wishes { Request }
+import ./wishes { Part, Wishes }
 
 pub data Screening { story: Story, film: Film, player: Player }
 
@@ -52,14 +52,13 @@ fn features(visit: Visit) -> List<Feature> {
 
 // A story that's made to order in every way.
 pub fn present() -> Story {
-  request = Request {
-    right_city: ["São José dos Campos"],
-    wrong_city: ["Newcastle upon Tyne"],
-    laps: ["9"],
-    cast: ["cellist:bear,child:umbrella"],
-  }
-
-  Story(0, request.wishes() catch _ { panic("these wishes can be granted") })
+  Story(0, Wishes {
+    right_city: "São José dos Campos",
+    wrong_city: "Newcastle upon Tyne",
+    things: [:bear, :umbrella],
+    laps: 9,
+    cast: [Part { role: :cellist, gift: :bear }, Part { role: :child, gift: :umbrella }],
+  })
 }
 
 // Some seeds' own stories, one that's made to order, a fast one and a slow one, and then enough
