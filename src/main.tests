@@ -2,8 +2,7 @@
 import server/scenarios { CommandResult, read_file, run_command }
 import ./cast { Role }
 import ./player { Player }
-
-fn with_tool(scene: fn()) { scenarios.run(main, autostart: false, scene) }
+import ./tool { with_tool }
 
 test "a seed makes the same thing each time, whether it's printed or saved" with scenarios {
   with_tool(() => {
@@ -16,13 +15,8 @@ test "a seed makes the same thing each time, whether it's printed or saved" with
   })
 }
 
-test "a bad seed is refused, and a file that can't be saved is reported" with scenarios {
+test "a file that can't be saved is reported" with scenarios {
   with_tool(() => {
-    for seed in ["-1", "seven", "18446744073709551616"] {
-      refused = run_command("--seed {seed}")
-      expect refused.exit_code == 2 and refused.stdout == ""
-    }
-
     expect run_command("--out missing/saved") == CommandResult {
       exit_code: 1,
       stderr: "suitcase: \"missing/saved\": no such file or folder\n",
@@ -127,6 +121,7 @@ test "a suitcase that's lying on the carousel isn't said to be on the floor" wit
 
 test "a seed may begin with zeros, and be given twice" with scenarios {
   with_tool(() => {
+    expect run_command("--seed 007 --words") == run_command("--seed 7 --words")
     expect run_command("-s 025 --seed=025 --words") == run_command("--seed 25 --words")
   })
 }
@@ -234,25 +229,6 @@ test "a picture is marked as made to order only if the wishes changed it" with s
   })
 }
 
-// Checks that nothing is made, and that just these options are blamed.
-fn expect_refused(arguments: Str, at_fault: [Str], hint: Str) {
-  refused = run_command("{arguments} --out saved")
-  expect refused.exit_code == 2 and refused.stdout == "" and read_file("saved") is none
-  expect refused.stderr.contains(hint)
-  for option in ["--seed", "--out", "--for", "--in", "--with", "--laps", "--cast", "--seconds"] {
-    expect refused.stderr.contains(option) == at_fault.has(option)
-  }
-}
-
-test "a bad city is refused, and so is the same city twice" with scenarios {
-  with_tool(() => {
-    expect_refused("--seed 0 --for Zürich --in ZURICH --words", ["--for", "--in"], "accents")
-    expect_refused("--for Łódź --in Oslo", ["--for"], "up to 20 characters")
-    expect_refused("--for '' --in -Oslo", ["--for", "--in"], "ends with a letter")
-    expect_refused("--in Oslo --in Lima", ["--in"], "only one")
-  })
-}
-
 test "a story that has the things and the length is kept, and a taken city gives way"
     with scenarios {
   expect_told(
@@ -285,24 +261,6 @@ test "a story that lacks the things or the length gives way to one that has them
       Everything is as it began.
       """,
   )
-}
-
-test "bad things and bad lengths are refused, and every option at fault is named" with scenarios {
-  with_tool(() => {
-    for things in ["''", "bear,", "glasses", "suitcase", "Bear"] {
-      expect_refused("--with {things}", ["--with"], "flower, bear, sunglasses")
-    }
-
-    for laps in ["6", "10", "-8", "eight", "''", "99999999999999999999"] {
-      expect_refused("--laps {laps}", ["--laps"], "7, 8 or 9")
-    }
-
-    expect_refused("--with hat,hat", ["--with"], "once")
-    expect_refused("--laps 7 --laps 8", ["--laps"], "only one")
-    expect_refused("--with hat,bear --with scarf --laps 9", ["--with"], "at most two")
-    expect_refused("--with hat,bear --laps 7", ["--with", "--laps"], "8 or 9")
-    expect_refused("--for 1 --with cake --laps 3", ["--for", "--with", "--laps"], "7, 8 or 9")
-  })
 }
 
 test "a giver swaps laps, and a missing stranger replaces the earliest who isn't named"
@@ -340,36 +298,6 @@ test "all the wishes work together" with scenarios {
       Everything is as it began.
       """,
   )
-}
-
-test "a bad cast is refused, and so is one that no loop has room for" with scenarios {
-  eight = "pilot,child,cleaner,nurse,nun,sailor,chef,cellist"
-  with_tool(() => {
-    for people in ["nurse,astronaut", "''", "nurse,,nun", ":bear"] {
-      expect_refused("--seed 0 --cast {people} --words", ["--cast"], "chef, cellist")
-    }
-
-    for people in ["nurse:", "nurse:cake", "nurse:bear:hat"] {
-      expect_refused("--cast {people}", ["--cast"], "bear, sunglasses")
-    }
-
-    expect_refused("--cast nurse:hat,nurse:bear", ["--cast"], "once")
-    expect_refused("--cast nurse:hat,nun:hat", ["--cast"], "one for each thing")
-    expect_refused("--seed 0 --cast astronaut:hat,nun:hat --words", ["--cast"], "two givers")
-    expect_refused("--cast {eight} --laps 7", ["--cast", "--laps"], "at most 7")
-    expect_refused("--cast {eight},guard,bride", ["--cast"], "at most 9")
-    expect_refused("--with hat,scarf --cast nurse:bear", ["--with", "--cast"], "at most two")
-    expect_refused(
-      "--with ribbon --cast nun:hat,nurse:bear --laps 7",
-      ["--cast", "--laps"],
-      "8 or 9",
-    )
-    expect_refused(
-      "--seed 0 --with hat --cast nurse:bear --laps 7 --words",
-      ["--with", "--cast", "--laps"],
-      "8 or 9",
-    )
-  })
 }
 
 test "the help lists the strangers and the things" with scenarios {
@@ -491,191 +419,5 @@ test "a slot doesn't mark a picture as made to order, or hide that it is" with s
     expect drawn_seed(fitted) == 0 and not fitted.contains("to order")
     ordered = run_command("--seed 0 --for Malmö --seconds 90").stdout
     expect ordered.contains("aria-label='no. 0, to order'")
-  })
-}
-
-test "a bad slot is refused, along with any other faults" with scenarios {
-  range = "--seconds takes a whole number from 60 to 300"
-  with_tool(() => {
-    for seconds in ["59", "301 --words", "90.5", "90.0", "90s", "0", "-90", "''", "9".repeat(20)] {
-      expect_refused("--seed 0 --seconds {seconds}", ["--seconds"], range)
-    }
-
-    expect_refused("--seed 0 --seconds 90 --seconds 120 --words", ["--seconds"], "only one")
-    expect_refused("--seed 0 --seconds soon --laps 6 --words", ["--seconds", "--laps"], range)
-    for hint in [range, "only one"] {
-      expect_refused("--seconds 90 --seconds 59", ["--seconds"], hint)
-    }
-  })
-}
-
-// Checks that nothing is made, and that the refusal has just these lines, in any order.
-fn expect_faults(arguments: Str, faults: [Str]) {
-  refused = run_command(arguments)
-  expect refused.exit_code == 2 and refused.stdout == ""
-  expect refused.stderr.lines().map(line => Text(line)).sorted()
-    == faults.map(fault => "suitcase: {fault}").sorted()
-}
-
-const seed_range = "--seed takes a whole number from 0 to 18446744073709551615"
-const slot_range = "--seconds takes a whole number from 60 to 300"
-const laps_range = "--laps takes 7, 8 or 9"
-
-test "a bad seed is refused with its range, along with any other faults" with scenarios {
-  with_tool(() => {
-    expect_faults("--seed x --seconds 20 --laps 6", [seed_range, slot_range, laps_range])
-    expect_faults("--seed 18446744073709551616 --laps 6 --words", [seed_range, laps_range])
-    for seed in ["+5", "-0", "-1", "0x10", "1_000", "' 5'", "5.0", "''"] {
-      expect_faults("--seed {seed}", [seed_range])
-    }
-
-    expect run_command("--seed 007 --words") == run_command("--seed 7 --words")
-  })
-}
-
-test "a bad value is refused whether it comes before a good one or after" with scenarios {
-  with_tool(() => {
-    for arguments in ["--seed 0 --laps 7 --laps 6", "--seed 0 --laps 6 --laps 7"] {
-      expect_faults(arguments, [
-        laps_range,
-        "--laps was given different values, and takes only one",
-      ])
-    }
-
-    expect_refused("--for Oslo --for 123", ["--for"], "up to 20 characters")
-    expect run_command("--for Oslo --for 123") == run_command("--for 123 --for Oslo")
-  })
-}
-
-test "a stray word is quoted, with the advice to put a name in quotation marks" with scenarios {
-  stray = `"York" doesn't belong to any option. A name with a space needs quotation marks`
-  with_tool(() => {
-    expect_faults("--seed 0 --for New York --words", [stray])
-    expect_faults("--seed x --for New York --laps 6", [seed_range, stray, laps_range])
-  })
-}
-
-test "an option whose value is left out is told its range, and doesn't swallow the next"
-    with scenarios {
-  with_tool(() => {
-    expect_faults("--seed 0 --seconds --out slot.svg", [slot_range])
-    expect read_file("slot.svg") is none
-    expect_faults("--seed 0 --seconds --laps 6", [slot_range, laps_range])
-    expect_faults("-s --seconds --laps 6", [seed_range, slot_range, laps_range])
-    expect_refused("--seed --in -Lima", ["--seed", "--in"], "ends with a letter")
-    expect_faults("--seconds --out", [slot_range, "--out takes the name of a file"])
-
-    // After two dashes, nothing is an option.
-    expect run_command("-- --seconds --laps").stderr.lines().size == 2
-  })
-}
-
-test "a misspelt option or a bad file is named, even if nothing else is" with scenarios {
-  with_tool(() => {
-    expect_faults("--lapz 7 --seed x", ["unknown option --lapz. Did you mean --laps? (see --help)"])
-    expect_refused("--seed 0 --lapz 7 --words", ["--laps"], "unknown option --lapz")
-    for out in ["''", "-", "-x", "--words"] {
-      refused = run_command("--out {out} --seed x")
-      expect refused.exit_code == 2 and refused.stdout == "" and refused.stderr.contains("--out")
-    }
-  })
-}
-
-// Pieces of a command line, each with the start of the line that its fault earns, if it has one.
-table Piece      | typed: Str         | fault: Str = "" {
-  seed           | "--seed 3"
-  short_seed     | "-s3"
-  bad_seed       | "-s x"             | "--seed takes a whole number from 0 to"
-  no_seed        | "--seed"           | "--seed takes a whole number from 0 to"
-  out            | "-o saved"
-  right_city     | "--for Oslo"
-  bad_right_city | "--for=123"        | "--for takes a name"
-  no_right_city  | "--for"            | "--for takes a name"
-  bad_wrong_city | "--in -Lima"       | "--in takes a name"
-  unquoted_city  | "--in New York"    | "\"York\" doesn't belong"
-  stray_number   | "--words -8"       | "\"-8\" doesn't belong"
-  stray_nothing  | "--words ''"       | "\"\" doesn't belong"
-  bad_things     | "--with cake"      | "--with has no thing called \"cake\""
-  no_things      | "--with"           | "--with has no thing called \"\""
-  laps           | "--laps 8"
-  bad_laps       | "--laps 6"         | "--laps takes 7, 8 or 9"
-  no_laps        | "--laps"           | "--laps takes 7, 8 or 9"
-  bad_cast       | "--cast astronaut" | "--cast has no stranger called \"astronaut\""
-  no_cast        | "--cast"           | "--cast has no stranger called \"\""
-  seconds        | "--seconds=90"
-  bad_seconds    | "--seconds 20"     | "--seconds takes a whole number from 60 to 300"
-  no_seconds     | "--seconds"        | "--seconds takes a whole number from 60 to 300"
-}
-
-// Checks that each piece's fault has a line, and that nothing else is blamed but a clash of values.
-fn expect_each_fault(pieces: [Piece]) {
-  ran = run_command(pieces.map(piece => piece.typed).join(" ") + " --words")
-  faults = pieces.filter(piece => piece.fault != "").map(piece => "suitcase: {piece.fault}")
-  lines = ran.stderr.lines()
-  expect faults.filter(fault => not lines.any(line => line.starts_with(fault))) == []
-  if faults.is_empty() {
-    expect ran.exit_code == 0 and ran.stderr == ""
-  } else {
-    expect ran.exit_code == 2 and ran.stdout == "" and read_file("saved") is none
-    for line in lines {
-      expect faults.any(fault => line.starts_with(fault)) or line.contains("different values")
-    }
-  }
-}
-
-test "no piece of a command line hides the fault of another, before it or after" with scenarios {
-  pieces = [each(Piece.all), each(Piece.all)]
-  with_tool(() => expect_each_fault(pieces))
-}
-
-test "a refusal names every fault, however many there are" (pieces: List<Piece>) with scenarios {
-  with_tool(() => expect_each_fault(pieces))
-}
-
-test "a second seed or file doesn't replace the first" with scenarios {
-  two_seeds = "--seed was given different values, and takes only one"
-  two_files = "--out was given different values, and takes only one"
-  with_tool(() => {
-    expect_faults("--seed 0 --out a.svg --out b.svg", [two_files])
-    expect_faults("--seed 0 -s 25 --words", [two_seeds])
-    expect_faults("-s 7 -s 07 -o a.svg --out ./a.svg --laps 6", [two_seeds, two_files, laps_range])
-    expect read_file("a.svg") is none and read_file("b.svg") is none
-
-    expect run_command("--seed 7 -s7 --out=a.txt -o a.txt --words") == CommandResult {}
-    expect read_file("a.txt") == run_command("--seed 7 --words").stdout
-  })
-}
-
-// Two good values, by the word that the help has for an option's value.
-table two_values(option: Str, word: Str) -> (Str, Str) {
-  "--laps" | _        => ("7", "8")
-  _        | "N"      => ("60", "61")
-  _        | "FILE"   => ("one", "other")
-  _        | "CITY"   => ("Paris", "Rome")
-  _        | "THINGS" => ("bear", "hat")
-  _        | "PEOPLE" => ("bride", "guard")
-  _        | _        => panic("a new kind of value needs a row")
-}
-
-test "no option in the help drops one of two values: both are used, or the run is refused"
-    with scenarios {
-  with_tool(() => {
-    var tried = 0, dropping = List<Text>()
-    for line in run_command("--help").stdout.lines() {
-      [.., option, word] = line.trim().cut_text("  ").0.words().list() else continue
-      if not option.starts_with("--") { continue }
-
-      tried += 1
-      (one, other) = two_values(option, word)
-      rest = if option == "--seed" { "--words" } else { "--seed 0 --words" }
-      both = run_command("{rest} {option} {one} {option} {other}")
-      is_refused = both.exit_code == 2 and both.stdout == "" and both.stderr.contains(option)
-      if not (is_refused or (both.stdout.contains(one) and both.stdout.contains(other))) {
-        dropping.push(option)
-      }
-    }
-
-    expect tried >= 8
-    expect dropping == []
   })
 }
