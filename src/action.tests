@@ -2,7 +2,7 @@ import random
 import ./cast { Role }
 import ./figure
 import ./film { Timing }
-import ./player { Drawn, Player, Transform, bounds }
+import ./player { Drawn, Player, Transform, Writing, bounds }
 import ./reasons
 import ./scene { Deed, Sign }
 import ./screenings { Screening, region, screenings }
@@ -121,12 +121,12 @@ test "in the file, only the lap's own stranger is in the hall, with their hand w
 }
 
 // The lines that are in speech bubbles. Nobody is speaking as the suitcase is let go.
-fn Screening.speech(self) -> List<(Drawn, Text)> {
+fn Screening.speech(self) -> List<Writing> {
   quiet = @film.timings[0].released - 1
-  @player.marks_with("aria-label").filter(((mark, words)) => {
-    words != "brr"
-      and @player.opacity(mark, quiet) < 0.05
-      and region(@player.outline(mark, quiet)[0]) != :margin
+  @player.writing().filter(line => {
+    line.words != "brr"
+      and @player.opacity(line.mark, quiet) < 0.05
+      and region(@player.outline(line.mark, quiet)[0]) != :margin
   })
 }
 
@@ -136,7 +136,8 @@ test "each stranger gives their reason before they act, and says farewell afterw
     (player, speech) = (screening.player, screening.speech())
     (visits, frames) = (screening.story.visits, screening.film.frames)
     heard = List.filled_by(frames.size, tick => {
-      speech.filter(((mark, _)) => player.opacity(mark, tick) > 0.5).map(said => said.1).join(" ")
+      shown = speech.filter(line => player.opacity(line.mark, tick) > 0.5)
+      shown.map(line => line.words).join(" ")
     })
 
     // The loop begins and ends in the middle of the first reason.
@@ -152,26 +153,23 @@ test "each stranger gives their reason before they act, and says farewell afterw
 
       // Nothing hides the reason or the stranger's name, and both are where they stand.
       name = "{lap + 1}. a {visit.role.name}"
-      captions = player.marks_with("aria-label").filter(((_, words)) => words == name)
-      lines = speech.filter(((mark, _)) => player.opacity(mark, timing.begins) > 0.5)
+      captions = player.writing().filter(line => line.words == name)
+      lines = speech.filter(line => player.opacity(line.mark, timing.begins) > 0.5)
       expect captions.size == 1
-      for (mark, _) in captions + lines {
-        expect player.share_seen(mark, timing.begins) == 1.0
-        start = player.outline(mark, timing.begins)[0]
+      for line in captions + lines {
+        expect player.share_seen(line.mark, timing.begins) == 1.0
+        start = player.outline(line.mark, timing.begins)[0]
         expect (start.x - frames[timing.begins].pose.x).abs() < 90.0
       }
     }
   })
 }
 
-// Each speech bubble's outline, which is drawn twice just before its first line of words.
+// The outlines of the bubbles that hold a stranger's reason and their farewell.
 fn bubbles(player: Player, visit: Visit) -> List<Drawn> {
-  lines = player.marks_with("aria-label")
+  cards = player.cards()
   [visit.reason, Text(visit.role.farewell)].map(saying => {
-    (mark, _) = lines.first_where(((_, words)) => saying.starts_with(words))
-      else panic("the stranger says this")
-
-    Drawn { first: mark.first - 2 }
+    (cards.first_where(card => card.words() == saying) else panic("the stranger says this")).edge
   })
 }
 

@@ -3,7 +3,7 @@ import ./film { Film }
 import ./geometry { mix }
 import ./notes
 import ./observer { Entry }
-import ./player { Bounds, Drawn, Player, bounds }
+import ./player { Bounds, Drawn, Player, Writing, bounds }
 import ./scene { Spot }
 import ./screenings { Screening, region, screenings }
 import ./showings { castings }
@@ -14,13 +14,13 @@ const heading_baseline = 116.0
 
 // The lines of the notes, from the top down. The headings are the same from tick to tick, and so
 // aren't among them.
-fn Screening.note_lines(self) -> List<(Drawn, Text)> {
-  lines = @player.marks_with("aria-label").filter(((mark, _)) => {
-    start = @player.place(mark, 0).origin
-    start == point(0.0, 0.0) and @player.opacity(mark, 0) < 0.05
+fn Screening.note_lines(self) -> List<Writing> {
+  lines = @player.writing().filter(line => {
+    start = @player.place(line.mark, 0).origin
+    start == point(0.0, 0.0) and @player.opacity(line.mark, 0) < 0.05
   })
 
-  lines.sorted_by(((mark, _)) => @player.outline(mark, 0)[0].y)
+  lines.sorted_by(line => @player.outline(line.mark, 0)[0].y)
 }
 
 // Whether more than `share` of a drawing is in view at some time between a lap's kindness and the
@@ -40,15 +40,15 @@ test "in the file, the margin has the notes for the laps that have happened, and
     (player, lines) = (screening.player, screening.note_lines())
     var expected = List<Text>(), written = 0
     for lap, visit in screening.story.visits {
-      for (mark, _) in lines[written..] {
+      for line in lines[written..] {
         for tick in 0..screening.film.timings[lap].released {
-          expect player.opacity(mark, tick) < 0.05
+          expect player.opacity(line.mark, tick) < 0.05
         }
       }
 
-      legible = lines.filter(((mark, _)) => screening.is_seen_after(lap, mark, 0.99))
+      legible = lines.filter(line => screening.is_seen_after(lap, line.mark, 0.99))
       expected += notes.for_lap(lap, visit, screening.film)
-      expect legible.map(line => line.1).join(" ") == expected.join(" ")
+      expect legible.map(line => line.words).join(" ") == expected.join(" ")
       written = legible.size
     }
 
@@ -160,8 +160,9 @@ test "in the file, a note appears only under the pencil, and fades only under th
       .filter(item => item.content is :words(_, _))
     expect entries.size == lines.size
 
-    for i, (mark, _) in lines {
-      (item, writing) = (entries[i], bounds(player.outline(mark, 0)))
+    for i, line in lines {
+      (item, mark) = (entries[i], line.mark)
+      writing = bounds(player.outline(mark, 0))
       expect player.share_seen(mark, item.begins) < 0.05
       for tick in item.begins..=item.ends {
         tip = player.place(pencil, tick).locate(point(-60.0, 0.0))
@@ -181,8 +182,8 @@ test "in the file, a note appears only under the pencil, and fades only under th
 test "a first sketch with an umbrella doesn't cover the heading" {
   screening = Screening(Story(31))
   expect screening.story.visits[0].deed == :open_umbrella
-  heading = screening.player.marks_with("aria-label").filter(mark => mark.1.starts_with("One dent"))
-  expect screening.player.share_seen(heading[0].0, screening.film.timings[1].begins) == 1.0
+  heading = screening.player.writing().filter(line => line.words.starts_with("One dent"))
+  expect screening.player.share_seen(heading[0].mark, screening.film.timings[1].begins) == 1.0
 }
 
 // How far an entry's drawing reaches from its start.

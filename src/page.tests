@@ -2,7 +2,7 @@ import unicode
 import ./city
 import ./luggage { Luggage }
 import ./pencil
-import ./player { Drawn, Player, bounds }
+import ./player { Card, Drawn, Player, bounds }
 import ./scene { Scene }
 import ./screenings { Region, Screening, fitted, present, region, screenings, screenings_of }
 import ./story { Visit }
@@ -11,9 +11,9 @@ import ./wishes { Part, Wishes }
 
 // What can be read in a part of the page as the loop begins.
 fn Screening.legible(self, within: Region) -> List<Text> {
-  @player.marks_with("aria-label").filter_map(((mark, words)) => {
-    is_there = region(@player.outline(mark, 0)[0]) == within
-    if is_there and @player.share_seen(mark, 0) > 0.9 { words } else { none }
+  @player.writing().filter_map(line => {
+    is_there = region(@player.outline(line.mark, 0)[0]) == within
+    if is_there and @player.share_seen(line.mark, 0) > 0.9 { line.words } else { none }
   })
 }
 
@@ -30,33 +30,23 @@ test "the suitcase is in the wrong city, and its label and its owner are of the 
 
   // The only place in the hall that names the right city is the suitcase.
   player = screening.player
-  [(label, _)] = player.marks_with("aria-label").filter(((mark, words)) => {
-    words == right.upper_ascii() and region(player.outline(mark, 0)[0]) == :hall
+  [label] = player.writing().filter(line => {
+    line.words == right.upper_ascii() and region(player.outline(line.mark, 0)[0]) == :hall
   }) else panic("the suitcase has one label")
 
-  expect player.place(label, 0) == player.place(screening.only(luggage.dent()), 0)
-  expect player.share_seen(label, 0) == 1.0
+  expect player.place(label.mark, 0) == player.place(screening.only(luggage.dent()), 0)
+  expect player.share_seen(label.mark, 0) == 1.0
 }
 
 // The white card that the suitcase's address is written on.
-fn Screening.label(self) -> Drawn { @only(luggage.blank_label()) }
-
-// The lines of writing that come straight after a drawing, and so are written on it.
-fn Screening.written_on(self, card: Drawn) -> List<(Drawn, Text)> {
-  var lines = List<(Drawn, Text)>()
-  for (mark, words) in @player.marks_with("aria-label") {
-    if mark.first == card.first + card.count + lines.size { lines.push((mark, words)) }
-  }
-
-  lines
-}
+fn Screening.label(self) -> Card { @player.card(@only(luggage.blank_label())) }
 
 test "the ribbon on the strap doesn't cover the city on seed 29's label" {
   screening = Screening(Story(29))
   tick = 67 * track.ticks_per_second
   expect screening.film.frames[tick].prop(:ribbon).spot == :ribbon_on_strap
-  [(mark, "BERGEN")] = screening.written_on(screening.label()) else panic("it's for Bergen")
-  expect screening.player.share_seen(mark, tick) == 1.0
+  [name] = screening.label().lines else panic("a short name takes one line")
+  expect name.words == "BERGEN" and screening.player.share_seen(name.mark, tick) == 1.0
 }
 
 fn arrangement(visit: Visit) -> List<Scene> { [visit.found] }
@@ -64,28 +54,27 @@ fn arrangement(visit: Visit) -> List<Scene> { [visit.found] }
 test "nothing that's lent covers the city on the label, but the blanket" {
   set_time_limit(300s)
   screenings_of(arrangement, screening => {
-    lines = screening.written_on(screening.label())
+    lines = screening.label().lines
     expect not lines.is_empty()
     for lap, visit in screening.story.visits {
       if visit.found.has(:scarf_spread) { continue }
-      for (mark, _) in lines {
-        expect screening.player.share_seen(mark, screening.film.timings[lap].begins) == 1.0
+      for line in lines {
+        expect screening.player.share_seen(line.mark, screening.film.timings[lap].begins) == 1.0
       }
     }
   })
 }
 
 // Checks that the writing on a card says this, and is all in view and inside the card's edge.
-fn Screening.expect_on(self, card: Drawn, words: Str) {
-  lines = @written_on(card)
-  expect lines.map(line => line.1).join("").replace(" ", "") == words.replace(" ", "")
+fn Screening.expect_on(self, card: Card, words: Str) {
+  expect card.words().replace(" ", "") == words.replace(" ", "")
 
-  edge = bounds(@player.outline(Drawn { first: card.first }, 0))
-  for (mark, _) in lines {
-    writing = bounds(@player.outline(mark, 0))
+  edge = bounds(@player.outline(card.edge, 0))
+  for line in card.lines {
+    writing = bounds(@player.outline(line.mark, 0))
     expect edge.low.x < writing.low.x and writing.high.x < edge.high.x
     expect edge.low.y < writing.low.y and writing.high.y < edge.high.y
-    expect @player.share_seen(mark, 0) == 1.0
+    expect @player.share_seen(line.mark, 0) == 1.0
   }
 }
 
@@ -104,18 +93,18 @@ test "a long name is written in full, inside the sign, the label, the inset and 
   player = screening.player
   screening.expect_on(screening.label(), unicode.upper(right_city))
   sign = screening.only(pencil.box(72.0, 168.0, 206.0, 74.0, :yellow))
-  screening.expect_on(sign, "Welcome to {unicode.upper(wrong_city)}")
+  screening.expect_on(player.card(sign), "Welcome to {unicode.upper(wrong_city)}")
   [card] = player.copies(pencil.box(0.0, 0.0, 294.0, 226.0, :white)) else panic("there's an inset")
-  screening.expect_on(card, "Meanwhile, in {right_city}")
+  screening.expect_on(player.card(card), "Meanwhile, in {right_city}")
 
   // The heading's lines come down the margin in order, and end where the notes expect them to.
   expect screening.legible(:margin)
     .join(" ")
     .contains("Label says {right_city}. This is {wrong_city}. One dent.")
 
-  for (mark, words) in player.marks_with("aria-label") {
-    if not (words.starts_with("Label says") or words.starts_with("This is")) { continue }
-    writing = bounds(player.outline(mark, 0))
+  for line in player.writing() {
+    if not (line.words.starts_with("Label says") or line.words.starts_with("This is")) { continue }
+    writing = bounds(player.outline(line.mark, 0))
     expect 924.0 < writing.low.x and writing.high.x < 1276.0
     expect 60.0 < writing.low.y and writing.high.y < 105.0
   }
@@ -193,10 +182,10 @@ test "seed 25's picture plays as it does alone when it's pasted after seed 0's" 
     expect together.outline(Drawn { first: before + mark.first }, tick) == alone.outline(mark, tick)
   }
 
-  (note, _) = alone.marks_with("aria-label").first_where(mark => mark.1.ends_with("handle."))
+  note = alone.writing().first_where(line => line.words.ends_with("handle."))
     else panic("the ribbon was fixed to the handle")
 
-  expect together.share_seen(Drawn { first: before + note.first }, tick) == 1.0
+  expect together.share_seen(Drawn { first: before + note.mark.first }, tick) == 1.0
 }
 
 // What comes after each `opening` in a file, as far as `closing`.
@@ -233,9 +222,9 @@ test "a picture refers only to ids that it has, and that no other picture has" (
 // The room that the ink of a name leaves below "Welcome to", and inside the edge of the sign.
 fn room_on_sign(player: Player) -> (F64, F64) {
   [sign] = player.copies(pencil.box(72.0, 168.0, 206.0, 74.0, :yellow)) else panic("it has a sign")
-  edge = bounds(player.outline(Drawn { first: sign.first }, 0))
-  welcome = player.inked(Drawn { first: sign.first + sign.count })
-  name = player.inked(Drawn { first: sign.first + sign.count + 1 })
+  card = player.card(sign)
+  edge = bounds(player.outline(card.edge, 0))
+  [welcome, name] = card.lines.map(line => player.inked(line.mark)) else panic("it has two lines")
   sides = min(name.low.x - edge.low.x, edge.high.x - name.high.x)
   (name.low.y - welcome.high.y, min(sides, edge.high.y - name.high.y))
 }

@@ -2,6 +2,8 @@
 // the program writes, and panics at anything else, which a browser might show differently.
 import markup
 import ./geometry { Point, point }
+import ./handwriting
+import ./pencil
 
 // Where a drawing's origin is on the page, and where one step along each of its axes leads.
 pub data Transform {
@@ -389,6 +391,40 @@ pub fn Player.marks_with(self, key: Str) -> List<(Drawn, Text)> {
   found
 }
 
+// A line of handwriting, and what it says.
+pub data Writing { mark: Drawn, words: Text }
+
+// Every line on the page, whether or not it can be seen, in the order that they're painted.
+pub fn Player.writing(self) -> List<Writing> {
+  @marks_with("aria-label").map(((mark, words)) => Writing { mark, words })
+}
+
+// A shape with writing on it, such as a label or a speech bubble.
+pub data Card { edge: Drawn, lines: List<Writing> }
+
+pub fn Card.words(self) -> Text { @lines.map(line => line.words).join(" ") }
+
+// A shape is two marks, its edge and then its edge again. The lines that are painted straight after
+// those are written on it.
+pub fn Player.cards(self) -> List<Card> {
+  var found = List<Card>()
+  for line in @writing() {
+    at = line.mark.first
+    if at >= 2 and @tag(at - 1).get("class") == "again" {
+      found.push(Card { edge: Drawn { first: at - 2 }, lines: [line] })
+    } else if edit found.last() is some(card) and at == card.edge.first + 2 + card.lines.size {
+      card.lines.push(line)
+    }
+  }
+
+  found
+}
+
+// The card that a copy of a shape makes, with its writing.
+pub fn Player.card(self, shape: Drawn) -> Card {
+  @cards().first_where(card => card.edge.first == shape.first) else panic("it has no writing")
+}
+
 test "the player moves, turns, scales and fades a drawing as a browser would" {
   dash: Html = "<path d='M0 0c1 0 2 0 3 0' stroke='red'/>"
   player = Player("""
@@ -427,4 +463,13 @@ test "the player sees just what's in front, and isn't clipped away" {
     player = Player(source)
     expect player.share_seen(player.copies(dash)[0], 0) == share
   }
+}
+
+test "a card has just the lines that are painted straight after its shape" {
+  written =
+    ["loose", "on", "card", "beside"].map(word => { handwriting.write(word, point(0.0, 0.0), 1.0) })
+
+  (shape, dash) = (pencil.box(0.0, 0.0, 9.0, 9.0, :white), pencil.line("0,0 9,0"))
+  player = Player(Html.join([written[0], shape, written[1], written[2], dash, written[3]]).text())
+  expect player.cards().map(card => (card.edge.first, card.words())) == [(1, "on card")]
 }

@@ -27,9 +27,9 @@ pub const seed_0_laps = """
 // The seed that can be read on a picture as it opens.
 pub fn drawn_seed(svg: Str) -> u64? {
   player = Player(svg)
-  (_, label) = try player.marks_with("aria-label").first_where(((mark, words)) => {
-    words.starts_with("no. ") and player.share_seen(mark, 0) == 1.0
+  edition = try player.writing().first_where(line => {
+    line.words.starts_with("no. ") and player.share_seen(line.mark, 0) == 1.0
   })
 
-  label.trim_prefix("no. ").to_u64()
+  edition.words.trim_prefix("no. ").to_u64()
 }

@@ -100,7 +100,7 @@ test "a picture that's made to order shows what was wished for, printed or saved
     expect saved == run_command(wished).stdout
     expect saved.contains("A cellist gave it a bear") and saved.contains("A child put an umbrella")
 
-    writing = Player(saved).marks_with("aria-label").map(mark => mark.1)
+    writing = Player(saved).writing().map(line => line.words)
     expect writing.any(words => words.starts_with("9. a "))
     for words in [
       "no. 0, to order",
