@@ -1,5 +1,5 @@
 import ./player { Drawn, bounds }
-import ./screenings { region, screenings }
+import ./screenings { region, screenings, with_long_names }
 
 test "in the file, the owner reaches for the gap on every lap, and never for another bag" {
   set_time_limit(300s)
@@ -36,4 +36,11 @@ test "in the file, the owner reaches for the gap on every lap, and never for ano
       expect player.share_seen(edge, timing.begins) > 0.7
     }
   })
+}
+
+test "a long name is written in full, inside the inset" {
+  screening = with_long_names()
+  player = screening.player
+  [drawn] = player.copies(box(0.0, 0.0, 294.0, 226.0, :white)) else panic("there's an inset")
+  screening.expect_on(player.card(drawn), "Meanwhile, in {screening.story.right_city}")
 }

@@ -5,7 +5,7 @@ import ./notes
 import ./observer { Entry }
 import ./player { Bounds, Drawn, Player, Writing, bounds }
 import ./scene { Spot }
-import ./screenings { Screening, region, screenings }
+import ./screenings { Screening, region, screenings, with_long_names }
 import ./showings { castings }
 import ./story { Visit }
 
@@ -177,6 +177,23 @@ test "in the file, a note appears only under the pencil, and fades only under th
       }
     }
   })
+}
+
+test "a long name is written in full, inside the margin" {
+  screening = with_long_names()
+  (player, story) = (screening.player, screening.story)
+
+  // The heading's lines come down the margin in order, and end where the notes expect them to.
+  expect screening.legible(:margin)
+    .join(" ")
+    .contains("Label says {story.right_city}. This is {story.wrong_city}. One dent.")
+
+  for line in player.writing() {
+    if not (line.words.starts_with("Label says") or line.words.starts_with("This is")) { continue }
+    writing = bounds(player.outline(line.mark, 0))
+    expect 924.0 < writing.low.x and writing.high.x < 1276.0
+    expect 60.0 < writing.low.y and writing.high.y < 105.0
+  }
 }
 
 test "a first sketch with an umbrella doesn't cover the heading" {

@@ -7,7 +7,7 @@ import ./geometry { Point }
 import ./luggage { Luggage }
 import ./page
 import ./pencil { Colour }
-import ./player { Drawn, Player }
+import ./player { Card, Drawn, Player, bounds }
 import ./puppet
 import ./scene { Deed, Sign, Spot }
 import ./showings
@@ -61,6 +61,21 @@ pub fn present() -> Story {
   })
 }
 
+// A file for each pair of some long and awkward names, each way round.
+pub fn with_long_names() -> Screening {
+  (right, wrong) = each(
+    ("São José dos Campos", "Newcastle upon Tyne"),
+    ("WWWWWWWWWWWWWWWWWWWW", "mmmmmmmmmmmmmmmmmmmm"),
+    ("Åçñ-Îøü Çôãè", "ÅÇ"),
+    ("Ç", "L’Aquila"),
+    ("St. John's", "Aix-en-Provence"),
+    ("A                  B", "Å-WWWWWWWWWWWWWWWWWÇ"),
+  )
+
+  (right_city, wrong_city) = each((Text(right), Text(wrong)), (Text(wrong), Text(right)))
+  Screening(Story { ..Story(1), right_city, wrong_city })
+}
+
 // Some seeds' own stories, one that's made to order, a fast one and a slow one, and then enough
 // others to have every role, and every deed and sign in each of the suitcase's postures.
 pub fn screenings(watch: fn(Screening)) {
@@ -94,6 +109,27 @@ pub fn Screening.copies(self, drawing: Html, within: Region, tick: Int = 0) -> L
 pub fn Screening.only(self, drawing: Html) -> Drawn {
   [drawn] = @copies(drawing, :hall) else panic("the hall should have exactly one of these")
   drawn
+}
+
+// What can be read in a part of the page as the loop begins.
+pub fn Screening.legible(self, within: Region) -> List<Text> {
+  @player.writing().filter_map(line => {
+    is_there = region(@player.outline(line.mark, 0)[0]) == within
+    if is_there and @player.share_seen(line.mark, 0) > 0.9 { line.words } else { none }
+  })
+}
+
+// Checks that the writing on a card says this, and is all in view and inside the card's edge.
+pub fn Screening.expect_on(self, card: Card, words: Str) {
+  expect card.words().replace(" ", "") == words.replace(" ", "")
+
+  edge = bounds(@player.outline(card.edge, 0))
+  for line in card.lines {
+    writing = bounds(@player.outline(line.mark, 0))
+    expect edge.low.x < writing.low.x and writing.high.x < edge.high.x
+    expect edge.low.y < writing.low.y and writing.high.y < edge.high.y
+    expect @player.share_seen(line.mark, 0) == 1.0
+  }
 }
 
 // Every person has two of these.

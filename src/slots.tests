@@ -1,5 +1,7 @@
 // What --seconds changes, and what it leaves alone.
 import server/scenarios { CommandResult, read_file, run_command }
+import ./screenings { Screening, fitted, present, region }
+import ./story { Story }
 import ./tool { drawn_seed, expect_told, seed_0_laps, with_tool }
 
 // The lengths of a picture's animations, apart from the dashes that slide round within the loop.
@@ -60,4 +62,20 @@ test "a slot doesn't mark a picture as made to order, or hide that it is" with s
     ordered = run_command("--seed 0 --for Malmö --seconds 90").stdout
     expect ordered.contains("aria-label='no. 0, to order'")
   })
+}
+
+test "outside the margin, a fitted loop shows just what the usual one does, as far through it" {
+  story = each(Story(38), present())
+  (usual, in_slot) = (Screening(story), fitted(story, each(60, 97, 300)))
+  expect in_slot.player.all_marks().size == usual.player.all_marks().size
+  for mark in usual.player.all_marks() {
+    start = usual.player.outline(mark, 0).first() else usual.player.place(mark, 0).origin
+    if region(start) == :margin { continue }
+
+    expect in_slot.player.outline(mark, 0) == usual.player.outline(mark, 0)
+    for tick in 0..usual.film.frames.size by 97 {
+      expect in_slot.player.place(mark, tick) == usual.player.place(mark, tick)
+      expect in_slot.player.opacity(mark, tick) == usual.player.opacity(mark, tick)
+    }
+  }
 }
