@@ -1,9 +1,9 @@
 #!/usr/bin/env python3
 """Pastes several files into one page, and checks in Chromium that each looks as it does alone."""
 import os
-import shutil
 import subprocess
-import sys
+
+import chromium
 
 RUNS = [
     "--seed 0",
@@ -12,31 +12,21 @@ RUNS = [
     "--seed 25 --for Paris --with bear",
 ]
 
-if not shutil.which("chromium"):
-    with open(os.environ["SKIP_FILE"], "w") as skip:
-        skip.write("Chromium isn't installed")
-    sys.exit(0)
-
 
 def screenshot(files, watched, others="", seconds=55):
     """One file's pixels at a moment. The others are out of the window, and have the style given."""
-    with open("page.html", "w", encoding="utf-8") as page:
-        page.write("<meta charset='utf-8'><body style='margin:0;overflow:hidden'>")
-        for index, svg in enumerate(files):
-            style = "top:0" if index == watched else f"top:900px;{others}"
-            page.write(f"<div style='position:absolute;width:1280px;{style}'>{svg}</div>")
-        # The animation's clock only starts once the page has loaded.
-        page.write(f"""<script>onload = () => setTimeout(() => {{
-          for (const svg of document.querySelectorAll('svg')) {{
-            svg.pauseAnimations();
-            svg.setCurrentTime({seconds});
-          }}
-        }}, 10)</script>""")
-    browser = ["chromium", "--headless", "--no-sandbox", "--user-data-dir=profile"]
-    # Otherwise the edges of what was redrawn depend on which frames came before.
-    browser += ["--disable-partial-raster"]
-    browser += ["--virtual-time-budget=500", "--window-size=1280,800", "--screenshot=page.png"]
-    subprocess.run([*browser, "file://" + os.path.abspath("page.html")], check=True, timeout=120)
+    body = "<body style='margin:0;overflow:hidden'>"
+    for index, svg in enumerate(files):
+        style = "top:0" if index == watched else f"top:900px;{others}"
+        body += f"<div style='position:absolute;width:1280px;{style}'>{svg}</div>"
+    pause = f"""
+      for (const svg of document.querySelectorAll('svg')) {{
+        svg.pauseAnimations();
+        svg.setCurrentTime({seconds});
+      }}"""
+    options = ["--virtual-time-budget=500", "--window-size=1280,800", "--screenshot=page.png"]
+    # Without this flag, the edges of what was redrawn depend on which frames came before.
+    chromium.play(body, pause, "--disable-partial-raster", *options)
     with open("page.png", "rb") as picture:
         return picture.read()
 

@@ -3,9 +3,9 @@
 import json
 import os
 import re
-import shutil
 import subprocess
-import sys
+
+import chromium
 
 # Measures each mark that's in view just before the end of the loop, and again just after it.
 MEASURE = """
@@ -50,23 +50,11 @@ document.body.textContent = JSON.stringify({
 });
 """
 
-if not shutil.which("chromium"):
-    with open(os.environ["SKIP_FILE"], "w") as skip:
-        skip.write("Chromium isn't installed")
-    sys.exit(0)
-
 for seed, slot in [(0, None), (1, None), (2, None), (0, 60), (1, 299)]:
     arguments = ["--seed", str(seed)] + (["--seconds", str(slot)] if slot else [])
     svg = subprocess.check_output([os.environ["PROGRAM"], *arguments], text=True)
-    with open("page.html", "w", encoding="utf-8") as page:
-        page.write("<meta charset='utf-8'><body style='margin:0;width:1280px'>")
-        # The animation's clock only starts once the page has loaded.
-        page.write(f"{svg}<script>onload = () => setTimeout(() => {{{MEASURE}}}, 10)</script>")
-    browser = ["chromium", "--headless", "--no-sandbox", "--user-data-dir=profile"]
-    browser += ["--virtual-time-budget=100", "--dump-dom"]
-    dom = subprocess.check_output(
-        [*browser, "file://" + os.path.abspath("page.html")], text=True, timeout=120
-    )
+    body = f"<body style='margin:0;width:1280px'>{svg}"
+    dom = chromium.play(body, MEASURE, "--virtual-time-budget=100", "--dump-dom")
     changed = json.loads(re.search(r'\{"atSeam".*?\}', dom)[0])
     print(arguments, changed)
     assert changed["atSeam"] == 0 and changed["sinceFirstTime"] == 0
