@@ -24,21 +24,24 @@ test "the spec's story is noted as it happens" {
   ]
 }
 
+// How many ticks each lap takes, going by the frames alone. The suitcase is at the same place
+// whenever it's let go, and never otherwise.
+fn lap_ticks(film: Film) -> List<Int> {
+  start = film.frames[film.timings[0].released - 1].ground
+  passings =
+    List.filled_by(film.frames.size, tick => tick).filter(tick => film.frames[tick].ground == start)
+
+  expect passings.size == film.timings.size
+  List.filled_by(passings.size, lap => {
+    (passings[lap] - passings[(lap - 1).floor_mod(passings.size)]).floor_mod(film.frames.size)
+  })
+}
+
 test "a lap's time is how long the suitcase takes to get back to where it was let go" {
   film = Film(Story(u64(each(0..5))).visits)
-
-  // It's at the same place as it's let go, and never otherwise.
-  passings = passing_ticks(film)
-  expect passings.size == film.timings.size
-  for lap, tick in passings {
-    earlier = if lap == 0 {
-      passings[passings.size - 1] - film.frames.size
-    } else {
-      passings[lap - 1]
-    }
-
-    expect lap_seconds(film, lap) == F64(tick - earlier) / 20.0
-    expect tick - earlier > carousel.ticks_per_circuit
+  for lap, ticks in lap_ticks(film) {
+    expect lap_seconds(film, lap) == F64(ticks) / 20.0
+    expect ticks > carousel.ticks_per_circuit
   }
 }
 
@@ -130,12 +133,6 @@ test "a remark is about what has just happened, and nothing else" {
   }
 }
 
-// The ticks at which the suitcase is where it's let go.
-fn passing_ticks(film: Film) -> List<Int> {
-  start = film.frames[film.timings[0].released - 1].ground
-  List.filled_by(film.frames.size, tick => tick).filter(tick => film.frames[tick].ground == start)
-}
-
 // The number that's written just before a unit.
 fn figure_before(note: Str, unit: Str) -> F64? {
   (before, some(_)) = note.cut_text(unit) else return none
@@ -146,8 +143,8 @@ test "every note in every loop is true of its lap" {
   set_time_limit(300s)
   showings(showing => {
     (visits, film) = (showing.visits, showing.film)
-    passed = passing_ticks(film)
-    expect passed.size == visits.size
+    ticks = lap_ticks(film)
+    expect ticks.size == visits.size
     for lap, visit in visits {
       sentences = for_lap(lap, visit, film)
       note = sentences.join(" ")
@@ -163,9 +160,7 @@ test "every note in every loop is true of its lap" {
       }
 
       // The early notes are measurements, which are as true as they're exact.
-      seconds = F64(
-        (passed[lap] - passed[(lap - 1).floor_mod(visits.size)]).floor_mod(film.frames.size)
-      ) / 20.0
+      seconds = F64(ticks[lap]) / 20.0
       is_lying = visit.left().has(:lying)
       if note.starts_with("Lap") {
         expect note.starts_with("Lap {lap + 1}: ") and figure_before(note, " s.") == seconds
@@ -199,10 +194,9 @@ test "in a slot, every note in every loop has its lap's share of the time, and t
   set_time_limit(300s)
   showings(showing => {
     (visits, film) = (showing.visits, showing.film.fitted(showing.slot))
-    passed = passing_ticks(film)
+    ticks = lap_ticks(film)
     for lap, visit in visits {
-      ticks = (passed[lap] - passed[(lap - 1).floor_mod(visits.size)]).floor_mod(film.frames.size)
-      seconds = F64(showing.slot * ticks) / F64(film.frames.size)
+      seconds = F64(showing.slot * ticks[lap]) / F64(film.frames.size)
       (note, usual) = (for_lap(lap, visit, film), for_lap(lap, visit, showing.film))
       expect without_digits(note[0]) == without_digits(usual[0]) and note[1..] == usual[1..]
       if note[0].starts_with("Lap") {
