@@ -6,7 +6,7 @@ import ./player { Drawn, Player, Transform, Writing, bounds }
 import ./reasons
 import ./scene { Deed, Sign }
 import ./screenings { Screening, region, screenings }
-import ./showings { castings }
+import ./showings { storylines }
 import ./story { Story }
 
 test "everything that a stranger might say can be written, in a bubble of one or two lines" {
@@ -219,7 +219,7 @@ test "a bubble's tail is clear of the chef's hat in seed 248, and of the umbrell
 // each of their spots.
 fn situations() -> List<(List<Visit>, Int)> {
   var found = Map<(Spot, Spot, Spot, Deed, Bool), (List<Visit>, Int)>()
-  for visits in castings() {
+  for visits in storylines() {
     for lap, visit in visits {
       looks_back = visit.seen is :furled_umbrella | :flower_in_jar | :bear_on_shelf
       key = (visit.found.suitcase, visit.found.hat, visit.found.umbrella, visit.deed, looks_back)
@@ -245,22 +245,22 @@ fn clip(visits: [Visit], lap: Int) -> Film {
   Film { frames, timings, tempo: whole.tempo }
 }
 
-test "no bubble's tail ever meets a hat or the umbrella, and no bubble meets the sign or the inset" {
+test "no bubble's tail ever meets a hat or the umbrella, and no bubble meets the welcome board or the inset" {
   set_time_limit(900s)
   for (visits, lap) in situations() {
     for role in Role.all {
-      var recast = copy visits, rng = random.new(0)
-      recast[lap].role = role
-      part = clip(recast, lap)
+      var with_role = copy visits, rng = random.new(0)
+      with_role[lap].role = role
+      part = clip(with_role, lap)
       drawing = Html.join([
         prop(:umbrella, part.frames, part.tempo),
         prop(:hat, part.frames, part.tempo),
-        stranger(lap, recast[lap], part, edit rng),
+        stranger(lap, with_role[lap], part, edit rng),
       ])
 
       player = Player(drawing.text())
       obstacles = hats_and_umbrella(player, role)
-      for speech in bubbles(player, recast[lap]) {
+      for speech in bubbles(player, with_role[lap]) {
         // A bubble keeps its shape, and only moves with its speaker.
         start = player.place(speech, 0).origin
         outline = player.outline(speech, 0).map(at => at.minus(start))
@@ -271,7 +271,7 @@ test "no bubble's tail ever meets a hat or the umbrella, and no bubble meets the
           place = player.place(speech, tick)
           expect is_clear(tail.map(at => place.locate(at)), player, obstacles, tick)
 
-          // Unless it's between the sign and the inset, it has to be below them.
+          // Unless it's between the welcome board and the inset, it has to be below them.
           (low, high) = (place.locate(whole.low), place.locate(whole.high))
           if low.x < 282.0 or high.x > 598.0 { expect low.y > 258.0 }
         }

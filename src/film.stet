@@ -42,11 +42,11 @@ pub fn Frame.suitcase(self) -> Placement { luggage.resting_on(@ground, @angle) }
 // The same frame with no stranger in it.
 pub fn Frame.offstage(self) -> Frame { Frame { ground: @ground, angle: @angle, props: @props } }
 
-fn slot(thing: Thing) -> Int {
+fn prop_index(thing: Thing) -> Int {
   props.all.find(thing) else panic("the suitcase isn't a prop")
 }
 
-pub fn Frame.prop(self, thing: Thing) -> Prop { @props[slot(thing)] }
+pub fn Frame.prop(self, thing: Thing) -> Prop { @props[prop_index(thing)] }
 
 // The ticks at which a visit begins, with the stranger looking, and at which they let the suitcase
 // go.
@@ -190,7 +190,7 @@ fn Director.move_hand(edit self, hand: Point, angle: F64 = 0.0, ticks: Int = 9) 
   for part in parts(ticks) {
     @now.pose.hand = before.pose.hand.toward(hand, ease(part))
     if @held is some(thing) {
-      @now.props[slot(thing)].placement.angle =
+      @now.props[prop_index(thing)].placement.angle =
         mix(before.prop(thing).placement.angle, angle, ease(part))
     }
 
@@ -214,7 +214,7 @@ fn Director.fasten(edit self, spot: Spot, goal: F64) {
     busy = ease(min(part, 1.0 - part) * 4.0)
     @now.pose.hand = centre.plus(point(8.0 * busy, 0.0).turned(720.0 * part))
     @now.pose.helping = busy
-    @now.props[slot(spot.thing)].unfolded = mix(1.0 - goal, goal, ease(part * 1.4 - 0.2))
+    @now.props[prop_index(spot.thing)].unfolded = mix(1.0 - goal, goal, ease(part * 1.4 - 0.2))
     @shoot()
   }
 }
@@ -227,7 +227,7 @@ fn Director.move_prop(edit self, deed: Deed) {
   @held = thing
   hanging = if deed.from.is_lent { deed.to } else { deed.from }
   @move_hand(carrying, props.anchor(hanging, @now.ground, @now.angle).angle)
-  @now.props[slot(thing)].spot = deed.to
+  @now.props[prop_index(thing)].spot = deed.to
   @reach(deed.to)
   @held = none
 

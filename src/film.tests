@@ -1,5 +1,5 @@
 import ./cast { Role }
-import ./showings { Encounter, castings, encounter, showings }
+import ./showings { Encounter, storylines, encounter, showings }
 
 test "the last frame is the first, and the belt's slats line up too" {
   set_time_limit(300s)
@@ -111,7 +111,7 @@ test "the suitcase shivers on just the laps when it has no scarf, and only under
 }
 
 test "the films that are watched here have every loop, deed, and role in each encounter" {
-  all = castings()
+  all = storylines()
   expect Set.of(all.map(visits => visits.map(visit => visit.deed))).size == 1697
 
   had = Set.of(all.flat_map(visits => visits.map(encounter)))

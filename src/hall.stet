@@ -10,7 +10,7 @@ import ./track { Tempo }
 // How far a name may rise toward "Welcome to". Only an accent makes one taller than this.
 const headroom = 29.0
 
-fn sign(city: Str) -> Html {
+fn welcome_board(city: Str) -> Html {
   name = unicode.upper(city)
   size = min(handwriting.fitted_size(name, 1.55, 190.0), headroom / handwriting.height(name))
   Html.join([
@@ -50,7 +50,12 @@ fn vent(tempo: Tempo) -> Html {
 }
 
 pub fn backdrop(city: Str, tempo: Tempo) -> Html {
-  Html.join([line("44,414 300,415 600,413 904,415", width: 0.9), sign(city), window(), vent(tempo)])
+  Html.join([
+    line("44,414 300,415 600,413 904,415", width: 0.9),
+    welcome_board(city),
+    window(),
+    vent(tempo),
+  ])
 }
 
 // The observer's label for the carousel, which goes on its island.

@@ -1,12 +1,12 @@
 import unicode
 import ./player { Card }
 import ./scene { Scene }
-import ./screenings { Screening, present, screenings_of, with_long_names }
+import ./screenings { Screening, made_to_order, screenings_of, with_long_names }
 import ./story { Story, Visit }
 import ./track
 
 test "a story made to order has the seed's own luggage" {
-  (ordered, own) = (Screening(present()), Screening(Story(0)))
+  (ordered, own) = (Screening(made_to_order()), Screening(Story(0)))
   look = Luggage { ..own.look(), address: ordered.story.right_city }
   expect ordered.copies(look.body(), :hall).size == 1
 }

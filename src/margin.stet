@@ -3,7 +3,7 @@ import markup
 import ./geometry { Placement, Point, point }
 import ./handwriting { write }
 import ./luggage { Luggage }
-import ./observer { Margin }
+import ./observer { WriteUp }
 import ./pencil { Colour, line, placed, shape }
 import ./props
 import ./scene { Scene }
@@ -31,8 +31,8 @@ fn sketch(scene: Scene) -> Html {
 
 // An entry is uncovered from left to right as the pencil goes along it, and fades to nothing as the
 // rubber passes over it.
-fn entry(id: Int, margin: Margin, story: Story, tempo: Tempo) -> Html {
-  item = margin.entries[id]
+fn entry(id: Int, write_up: WriteUp, story: Story, tempo: Tempo) -> Html {
+  item = write_up.entries[id]
   drawing = match item.content {
     :words(text, size) => write(text, item.start, size)
     :sketch => {
@@ -45,7 +45,7 @@ fn entry(id: Int, margin: Margin, story: Story, tempo: Tempo) -> Html {
   }
 
   (corner, height) = (item.start.plus(point(-2.0, -64.0)), 80.0)
-  uncovered: List<List<Point>> = List.filled_by(margin.ticks, tick => {
+  uncovered: List<List<Point>> = List.filled_by(write_up.ticks, tick => {
     across = (item.width + 4.0) * item.written(tick)
     [
       corner,
@@ -55,7 +55,7 @@ fn entry(id: Int, margin: Margin, story: Story, tempo: Tempo) -> Html {
     ]
   })
 
-  ink = List.filled_by(margin.ticks, tick => margin.ink(item, tick))
+  ink = List.filled_by(write_up.ticks, tick => write_up.ink(item, tick))
   written: Html = "<g clip-path='url(#written{id})'>{drawing}</g>"
   "<clipPath id='written{id}'>{tempo.jointed(uncovered)}</clipPath>{tempo.faded(written, ink)}"
 }
@@ -72,8 +72,8 @@ fn stub() -> Html {
 }
 
 // The observer's hand, with the end of the pencil at the origin.
-fn hand(margin: Margin, skin: Colour, tempo: Tempo) -> Html {
-  hands = margin.hands()
+fn hand(write_up: WriteUp, skin: Colour, tempo: Tempo) -> Html {
+  hands = write_up.hands()
   turning = tempo.turned(stub(), hands.map(each_tick => -52.0 + 180.0 * each_tick.reversal))
   drawing = Html.join([
     shape("26,-12 34,-30 70,-52 104,-38 132,-2! 116,34! 84,26 56,20 52,8! 38,4 38,-6! z", skin),
@@ -104,7 +104,7 @@ fn particulars(story: Story, left: F64) -> Html {
   )
 }
 
-pub fn draw(story: Story, look: Luggage, margin: Margin, skin: Colour, tempo: Tempo) -> Html {
+pub fn draw(story: Story, look: Luggage, write_up: WriteUp, skin: Colour, tempo: Tempo) -> Html {
   left = observer.sketch_left + 10.0
   heading = Html.join([
     write("Observations", point(left, 38.0), 1.1),
@@ -113,8 +113,8 @@ pub fn draw(story: Story, look: Luggage, margin: Margin, skin: Colour, tempo: Te
     write("One dent. One wheel missing.", point(left, 116.0), 0.76),
   ])
 
-  entries = List.filled_by(margin.entries.size, id => entry(id, margin, story, tempo))
-  "<defs><g id='sketched'>{look.body()}</g></defs>{heading}{entries}{hand(margin, skin, tempo)}"
+  entries = List.filled_by(write_up.entries.size, id => entry(id, write_up, story, tempo))
+  "<defs><g id='sketched'>{look.body()}</g></defs>{heading}{entries}{hand(write_up, skin, tempo)}"
 }
 
 test "a sketch has only what has been lent" {

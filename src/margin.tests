@@ -6,7 +6,7 @@ import ./observer { Entry }
 import ./player { Bounds, Drawn, Player, Writing, bounds }
 import ./scene { Spot }
 import ./screenings { Screening, region, screenings, with_long_names }
-import ./showings { castings }
+import ./showings { storylines }
 import ./story { Visit }
 
 // The line that "One dent. One wheel missing." is written on.
@@ -71,7 +71,7 @@ fn Screening.jottings(self) -> List<(Drawn, Point)> {
 }
 
 // The line or the sketch that has this place on the page.
-fn Margin.entry_at(self, at: Point) -> read Entry {
+fn WriteUp.entry_at(self, at: Point) -> read Entry {
   @entries.first_where(item => {
     (item.content is :sketch) == (at.x < observer.text_left) and at.y < item.start.y + 10.0
   }) else panic("nothing is drawn below the last entry")
@@ -79,15 +79,15 @@ fn Margin.entry_at(self, at: Point) -> read Entry {
 
 test "seed 0's margin is blank at first, has one lap at 10 s and all at 113 s, and is blank again" {
   screening = Screening(Story(0))
-  margin = Margin(screening.story.visits, screening.film)
+  write_up = WriteUp(screening.story.visits, screening.film)
   jottings = screening.jottings()
-  expect Set.of(jottings.map(((_, at)) => margin.entry_at(at).lap)).size == 7
+  expect Set.of(jottings.map(((_, at)) => write_up.entry_at(at).lap)).size == 7
 
   // The rubber reaches the bottom at 117.4 s.
   for (tenths, laps) in [(0, 0), (10, 0), (100, 1), (1130, 7), (1175, 0)] {
     for (mark, at) in jottings {
       opacity = screening.player.opacity(mark, tenths * track.ticks_per_second / 10)
-      expect opacity == if margin.entry_at(at).lap < laps { 1.0 } else { 0.0 }
+      expect opacity == if write_up.entry_at(at).lap < laps { 1.0 } else { 0.0 }
     }
   }
 }
@@ -95,10 +95,10 @@ test "seed 0's margin is blank at first, has one lap at 10 s and all at 113 s, a
 test "in the file, there's no trace of a note or a sketch before the pencil or after the rubber" {
   set_time_limit(300s)
   screenings(screening => {
-    (player, margin) = (screening.player, Margin(screening.story.visits, screening.film))
-    hands = margin.hands()
+    (player, write_up) = (screening.player, WriteUp(screening.story.visits, screening.film))
+    hands = write_up.hands()
     for (mark, at) in screening.jottings() {
-      item = margin.entry_at(at)
+      item = write_up.entry_at(at)
       expect item.begins >= screening.film.timings[item.lap].released
 
       // The rubber has passed once it's clear of the letters' tails.
@@ -108,7 +108,7 @@ test "in the file, there's no trace of a note or a sketch before the pencil or a
       // The file's times are rounded, so the very ticks where a fade starts and stops are left out.
       for tick in 0..item.begins - 1 { expect player.opacity(mark, tick) == 0.0 }
       expect player.opacity(mark, item.ends) == 1.0
-      for tick in passed + 1..margin.ticks { expect player.opacity(mark, tick) == 0.0 }
+      for tick in passed + 1..write_up.ticks { expect player.opacity(mark, tick) == 0.0 }
     }
   })
 }
@@ -156,7 +156,7 @@ test "in the file, a note appears only under the pencil, and fades only under th
   screenings(screening => {
     (player, lines) = (screening.player, screening.note_lines())
     [pencil] = player.copies(stub()) else panic("the observer has one pencil")
-    entries = Margin(screening.story.visits, screening.film).entries
+    entries = WriteUp(screening.story.visits, screening.film).entries
       .filter(item => item.content is :words(_, _))
     expect entries.size == lines.size
 
@@ -204,32 +204,32 @@ test "a first sketch with an umbrella doesn't cover the heading" {
 }
 
 // How far an entry's drawing reaches from its start.
-fn extent(id: Int, margin: Margin, story: Story) -> Bounds {
+fn extent(id: Int, write_up: WriteUp, story: Story) -> Bounds {
   var rng = random.new(0)
   body = Luggage(story.right_city, edit rng).body()
-  jotting = entry(id, margin, story, track.usual_tempo)
+  jotting = entry(id, write_up, story, track.usual_tempo)
   drawing: Html = "<defs><g id='sketched'>{body}</g></defs>{jotting}"
   player = Player(drawing.text())
   outline = player.marks_with("d").flat_map(mark => player.outline(mark.0, 0))
-  bounds(outline.map(at => at.minus(margin.entries[id].start)))
+  bounds(outline.map(at => at.minus(write_up.entries[id].start)))
 }
 
 test "in every loop, each sketch is clear of the heading, the notes and the other sketches" {
   set_time_limit(300s)
   places = Story(0)
   var extents = Map<Scene, Bounds>()
-  for visits in castings() {
+  for visits in storylines() {
     film = Film(visits)
 
     // The longest name leaves the least room between the notes.
     for named in [visits, visits.map(visit => Visit { ..visit, role: :grandmother })] {
-      margin = Margin(named, film)
+      write_up = WriteUp(named, film)
       var taken_to = heading_baseline
-      for id, item in margin.entries {
+      for id, item in write_up.entries {
         if item.content is not :sketch { continue }
 
         reach = extents.get_or_insert_by(visits[item.lap].left(), () => {
-          extent(id, margin, Story { ..places, visits })
+          extent(id, write_up, Story { ..places, visits })
         })
 
         (low, high) = (item.start.plus(reach.low), item.start.plus(reach.high))

@@ -30,7 +30,8 @@ pub data Entry { lap: Int, content: Content, start: Point, width: F64, begins: I
 // `reversal` goes from 0 to 1 as the pencil is turned round to its rubber end.
 pub data Hand { at: Point, reversal: F64 = 0.0 }
 
-pub data Margin { entries: List<Entry>, ticks: Int }
+// All that the observer puts down in a loop of so many ticks.
+pub data WriteUp { entries: List<Entry>, ticks: Int }
 
 fn lines_of(sentences: [Text]) -> List<Content> {
   sentences.flat_map(sentence => {
@@ -39,7 +40,7 @@ fn lines_of(sentences: [Text]) -> List<Content> {
   })
 }
 
-pub fn Margin.new(visits: [Visit], film: Film) -> Margin {
+pub fn WriteUp.new(visits: [Visit], film: Film) -> WriteUp {
   claim result.ticks == film.frames.size
 
   paragraphs = List.filled_by(visits.size, lap => lines_of(notes.for_lap(lap, visits[lap], film)))
@@ -82,7 +83,7 @@ pub fn Margin.new(visits: [Visit], film: Film) -> Margin {
     y += gap
   }
 
-  Margin { entries, ticks: film.frames.size }
+  WriteUp { entries, ticks: film.frames.size }
 }
 
 // How much of the entry has been written, from 0 to 1.
@@ -90,16 +91,16 @@ pub fn Entry.written(self, tick: Int) -> F64 {
   (F64(tick - @begins) / F64(@ends - @begins)).clamp(0.0, 1.0)
 }
 
-fn Margin.rubbing_begins(self) -> Int { @ticks - arrival_ticks - rubbing_ticks }
+fn WriteUp.rubbing_begins(self) -> Int { @ticks - arrival_ticks - rubbing_ticks }
 
 // How far down the margin the rubber has got.
-fn Margin.rubbed_to(self, tick: Int) -> F64 {
+fn WriteUp.rubbed_to(self, tick: Int) -> F64 {
   lowest = @entries[@entries.size - 1].start.y
   mix(top, lowest + 12.0, F64(tick - @rubbing_begins()) / F64(rubbing_ticks))
 }
 
 // How dark the entry is, from 0 to 1.
-pub fn Margin.ink(self, entry: Entry, tick: Int) -> F64 {
+pub fn WriteUp.ink(self, entry: Entry, tick: Int) -> F64 {
   if tick < entry.begins {
     0.0
   } else {
@@ -108,7 +109,7 @@ pub fn Margin.ink(self, entry: Entry, tick: Int) -> F64 {
 }
 
 // Where the hand has to be at a tick, if it's writing or rubbing out.
-fn Margin.busy_hand(self, tick: Int) -> Hand? {
+fn WriteUp.busy_hand(self, tick: Int) -> Hand? {
   if @entries.first_where(entry => entry.begins <= tick <= entry.ends) is some(entry) {
     height = if entry.content is :sketch { 36.0 } else { 9.0 }
     offset = point(entry.width * entry.written(tick), if tick % 2 == 0 { -height } else { 0.0 })
@@ -138,7 +139,7 @@ fn between(from: Hand, to: Hand, elapsed: Int, ticks: Int) -> Hand {
 }
 
 // The hand at each tick of the loop.
-pub fn Margin.hands(self) -> List<Hand> {
+pub fn WriteUp.hands(self) -> List<Hand> {
   claim result.size == @ticks
 
   var jobs = List<(Int, Hand)>()

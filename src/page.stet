@@ -11,7 +11,7 @@ import ./handwriting { write }
 import ./inset
 import ./luggage { Luggage }
 import ./margin
-import ./observer { Margin }
+import ./observer { WriteUp }
 import ./props
 import ./puppet
 import ./pencil { Colour }
@@ -97,8 +97,8 @@ fn picture(story: Story, seconds: Int?) -> List<Html> {
   layers.push(
     inset.draw(story.right_city, look, film, story.visits.size, puppet.any_skin(edit rng))
   )
-  notes = Margin(story.visits, film)
-  layers.push(margin.draw(story, look, notes, puppet.any_skin(edit rng), film.tempo))
+  write_up = WriteUp(story.visits, film)
+  layers.push(margin.draw(story, look, write_up, puppet.any_skin(edit rng), film.tempo))
   layers.push(grain(edit rng))
   layers
 }

@@ -2,7 +2,7 @@ import ./geometry { Placement, point }
 import ./luggage
 import ./props
 import ./scene { Scene, Spot, Thing }
-import ./showings { castings }
+import ./showings { storylines }
 import ./signs
 import ./story { Visit }
 
@@ -65,7 +65,7 @@ test "a reason points to what was seen, and names nothing else but what's about 
 
 // Each reason once in every arrangement in which any loop gives it.
 fn occasions() -> List<Visit> {
-  visits = castings().flat_map(one_loop => one_loop)
+  visits = storylines().flat_map(one_loop => one_loop)
   Map.of(visits, visit => ((visit.reason, visit.found), visit)).values()
 }
 

@@ -29,13 +29,13 @@ pub fn fitted(story: Story, seconds: Int) -> Screening {
 
 // Plays a few files, in which every feature of any visit to any loop comes up.
 pub fn screenings_of<K: Key + Copy>(features: fn(Visit) -> List<K>, watch: fn(Screening)) {
-  (castings, places) = (showings.castings(), [Story(0), Story(1), Story(2)])
-  offered = castings.map(visits => Set.of(visits.flat_map(features)))
+  (storylines, places) = (showings.storylines(), [Story(0), Story(1), Story(2)])
+  offered = storylines.map(visits => Set.of(visits.flat_map(features)))
 
   // Those with the most that's new come first, so that fewer are needed.
   var had = Set<K>()
   for wanted in reverse 1..=12 {
-    for index, visits in castings {
+    for index, visits in storylines {
       if offered[index].count(feature => not had.has(feature)) < wanted { continue }
       had.add_all(offered[index])
       watch(Screening(Story { ..places[index % places.size], seed: u64(index), visits }))
@@ -51,7 +51,7 @@ fn features(visit: Visit) -> List<Feature> {
 }
 
 // A story that's made to order in every way.
-pub fn present() -> Story {
+pub fn made_to_order() -> Story {
   Story(0, Wishes {
     right_city: "São José dos Campos",
     wrong_city: "Newcastle upon Tyne",
@@ -80,8 +80,8 @@ pub fn with_long_names() -> Screening {
 // others to have every role, and every deed and sign in each of the suitcase's postures.
 pub fn screenings(watch: fn(Screening)) {
   for seed in [0, 1, 2, u64.max_value()] { watch(Screening(Story(seed))) }
-  watch(Screening(present()))
-  watch(fitted(present(), 60))
+  watch(Screening(made_to_order()))
+  watch(fitted(made_to_order(), 60))
   watch(fitted(Story(0), 300))
   screenings_of(features, watch)
 }

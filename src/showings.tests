@@ -16,7 +16,7 @@ pub fn encounter(visit: Visit) -> Encounter {
 }
 
 // Casts a loop, and gives each lap to someone who hasn't had its encounter yet, if there is one.
-fn recast(kindnesses: Chain, had: Set<Encounter>, offset: Int) -> List<Visit> {
+fn with_newcomers(kindnesses: Chain, had: Set<Encounter>, offset: Int) -> List<Visit> {
   proved require kindnesses.is_loop()
 
   roles = List.filled_by(9, lap => Role.all[(offset + 7 * lap) % Role.all.size])
@@ -27,12 +27,12 @@ fn recast(kindnesses: Chain, had: Set<Encounter>, offset: Int) -> List<Visit> {
 }
 
 // Every loop. Some come again with other casts, until every role has had every encounter.
-pub fn castings() -> List<List<Visit>> {
+pub fn storylines() -> List<List<Visit>> {
   var all = List<List<Visit>>(), had = Set<Encounter>()
   loops = chain.all_loops()
   for turn in 0..Role.all.size {
     for index, kindnesses in loops {
-      visits = recast(kindnesses, had, index)
+      visits = with_newcomers(kindnesses, had, index)
       if turn == 0 or visits.any(visit => not had.has(encounter(visit))) {
         had.extend(visits.map(encounter))
         all.push(visits)
@@ -44,7 +44,7 @@ pub fn castings() -> List<List<Visit>> {
 }
 
 pub fn showings(watch: fn(Showing)) {
-  for index, visits in castings() {
+  for index, visits in storylines() {
     watch(Showing { visits, film: Film(visits), slot: 60 + index % 241 })
   }
 }

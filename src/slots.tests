@@ -1,6 +1,6 @@
 // What --seconds changes, and what it leaves alone.
 import server/scenarios { CommandResult, read_file, run_command }
-import ./screenings { Screening, fitted, present, region }
+import ./screenings { Screening, fitted, made_to_order, region }
 import ./story { Story }
 import ./tool { drawn_seed, expect_told, seed_0_laps, with_tool }
 
@@ -65,7 +65,7 @@ test "a slot doesn't mark a picture as made to order, or hide that it is" with s
 }
 
 test "outside the margin, a fitted loop shows just what the usual one does, as far through it" {
-  story = each(Story(38), present())
+  story = each(Story(38), made_to_order())
   (usual, in_slot) = (Screening(story), fitted(story, each(60, 97, 300)))
   expect in_slot.player.all_marks().size == usual.player.all_marks().size
   for mark in usual.player.all_marks() {
