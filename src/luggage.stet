@@ -29,6 +29,9 @@ pub fn tilt(posture: Spot) -> Int {
   if posture == :lying { -90 } else { 4 }
 }
 
+// While it's being tipped, it counts as lying once it's past halfway.
+pub fn is_lying(angle: F64) -> Bool { angle < -45.0 }
+
 // Where the suitcase is, when it's turned by `angle` and its lowest corner is on the ground.
 pub fn resting_on(ground: Placement, angle: F64) -> Placement {
   (sin, cos) = (angle.to_radians().sin().abs(), angle.to_radians().cos().abs())
@@ -40,7 +43,7 @@ pub const handle = point(0.0, -75.0)
 
 // Where it's held to be slid along, which is on the side that faces the stranger.
 pub fn flank(angle: F64) -> Point {
-  if angle < -45.0 { point(24.0, -58.0) } else { point(-40.0, -4.0) }
+  if is_lying(angle) { point(24.0, -58.0) } else { point(-40.0, -4.0) }
 }
 
 fn finish(style: Finish) -> Html {

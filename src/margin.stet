@@ -3,7 +3,7 @@ import markup
 import ./geometry { Placement, Point, point }
 import ./handwriting { write }
 import ./luggage { Luggage }
-import ./observer { WriteUp }
+import ./observer { WriteUp, note_size }
 import ./pencil { Colour, line, placed, shape }
 import ./props
 import ./scene { Scene }
@@ -88,33 +88,32 @@ fn hand(write_up: WriteUp, skin: Colour, tempo: Tempo) -> Html {
   tempo.moved(drawing, hands.map(each_tick => each_tick.at))
 }
 
-// The two lines above the last of the heading. If the cities need a line each, the three close up.
-fn particulars(story: Story, left: F64) -> Html {
-  subject = "Subject: one suitcase, unclaimed."
-  (label, place) = ("Label says {story.right_city}.", "This is {story.wrong_city}.")
+// The title, and the particulars under it. If the cities need a line each, the lines close up.
+fn heading(story: Story) -> Html {
+  left = observer.sketch_left + 10.0
   room = observer.right - left
-  lines: List<(Text, F64)> = if handwriting.width("{label} {place}", 0.76) <= room {
-    [(subject, 76.0), ("{label} {place}", 96.0)]
+  (subject, damage) = ("Subject: one suitcase, unclaimed.", "One dent. One wheel missing.")
+  (label, place) = ("Label says {story.right_city}.", "This is {story.wrong_city}.")
+  particulars: List<(Text, F64)> = if handwriting.width("{label} {place}", note_size) <= room {
+    [(subject, 76.0), ("{label} {place}", 96.0), (damage, 116.0)]
   } else {
-    [(subject, 62.0), (label, 80.0), (place, 98.0)]
+    [(subject, 62.0), (label, 80.0), (place, 98.0), (damage, 116.0)]
   }
 
-  Html.join(
-    lines.map(((text, y)) => write(text, point(left, y), handwriting.fitted_size(text, 0.76, room)))
-  )
+  var drawing =
+    Html.join([write("Observations", point(left, 38.0), 1.1), line("{left},45 1010,46 1090,44")])
+
+  for (text, y) in particulars {
+    drawing.add(write(text, point(left, y), handwriting.fitted_size(text, note_size, room)))
+  }
+
+  drawing
 }
 
 pub fn draw(story: Story, look: Luggage, write_up: WriteUp, skin: Colour, tempo: Tempo) -> Html {
-  left = observer.sketch_left + 10.0
-  heading = Html.join([
-    write("Observations", point(left, 38.0), 1.1),
-    line("{left},45 1010,46 1090,44"),
-    particulars(story, left),
-    write("One dent. One wheel missing.", point(left, 116.0), 0.76),
-  ])
-
   entries = List.filled_by(write_up.entries.size, id => entry(id, write_up, story, tempo))
-  "<defs><g id='sketched'>{look.body()}</g></defs>{heading}{entries}{hand(write_up, skin, tempo)}"
+  sketched: Html = "<defs><g id='sketched'>{look.body()}</g></defs>"
+  "{sketched}{heading(story)}{entries}{hand(write_up, skin, tempo)}"
 }
 
 test "a sketch has only what has been lent" {

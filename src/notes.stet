@@ -1,6 +1,7 @@
 // What the observer writes about each lap. The measurements are read off the film.
 import ./film { Film }
 import ./geometry { number }
+import ./luggage
 import ./scene { Deed }
 import ./story { Visit }
 
@@ -83,13 +84,13 @@ pub fn for_lap(lap: Int, visit: Visit, film: Film) -> List<Text> {
   if lap == film.timings.size - 1 { return [event, "Everything is as it began.", last_words] }
 
   seconds = lap_seconds(film, lap)
-  tilt = film.frames[film.timings[lap].released].angle.abs()
+  angle = film.frames[film.timings[lap].released].angle
   match manner(lap, film.timings.size) {
     :exact => [
-      "Lap {lap + 1}: {seconds.to_fixed(2)} s. Tilt: {number(tilt)}°.",
+      "Lap {lap + 1}: {seconds.to_fixed(2)} s. Tilt: {number(angle.abs())}°.",
       "{visit.role.name[..1].upper_ascii()}{visit.role.name[1..]}: {clinical(visit.deed)}.",
     ]
-    :rough => [rough_measure(lap, number(seconds, 0), is_lying: tilt > 45.0), event]
+    :rough => [rough_measure(lap, number(seconds, 0), luggage.is_lying(angle)), event]
     :fanciful => [event, remarks(visit.deed).0]
     :fond => [event, remarks(visit.deed).1]
   }

@@ -12,6 +12,9 @@ const top = 132.0
 const bottom = 792.0
 const line_height = 20.0
 
+// The size of the handwriting in the notes, and in the heading below its title.
+pub const note_size = 0.76
+
 // How far the pencil goes along a line in a tick.
 const writing_speed = 10.0
 const return_ticks = 3
@@ -35,7 +38,7 @@ pub data WriteUp { entries: List<Entry>, ticks: Int }
 
 fn lines_of(sentences: [Text]) -> List<Content> {
   sentences.flat_map(sentence => {
-    size = if sentence == notes.last_words { 1.0 } else { 0.76 }
+    size = if sentence == notes.last_words { 1.0 } else { note_size }
     handwriting.wrap(sentence, size, right - text_left).map(line => Content.words(line, size))
   })
 }

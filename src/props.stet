@@ -33,8 +33,9 @@ pub fn anchor(spot: Spot, ground: Placement, angle: F64) -> Placement {
     :hat_on_rack => on_rack(148.0, 546.0)
     :hat_worn => suitcase.carry(at(32.0, -53.0, 42.0))
     :umbrella_on_rack => on_rack(83.0, 582.0, 180.0)
-    :umbrella_open =>
-      suitcase.carry(if angle < -45.0 { at(44.0, -40.0, 100.0) } else { at(-24.0, -68.0, 4.0) })
+    :umbrella_open => suitcase.carry(
+      if luggage.is_lying(angle) { at(44.0, -40.0, 100.0) } else { at(-24.0, -68.0, 4.0) }
+    )
     :flower_on_rack => on_rack(202.0, 540.0, 4.0)
     :flower_worn => suitcase.carry(at(37.0, 16.0, 24.0))
     :bear_on_rack => on_rack(86.0, 519.0)
@@ -79,16 +80,62 @@ fn glasses() -> Html {
   ])
 }
 
+// Points along the upper half of an oval that's centred at this height.
+fn dome(y: F64, x_radius: F64, y_radius: F64) -> List<Point> {
+  List.filled_by(37, i => {
+    spoke = point(1.0, 0.0).turned(-5.0 * F64(i))
+    point(spoke.x * x_radius, y + spoke.y * y_radius)
+  })
+}
+
+fn hat() -> Html {
+  Html.join([
+    shape("-18,0! -16,-18 -8,-24 0,-21 8,-24 16,-18 18,0! z", :straw),
+    shape("-18,-1! -17,-9! 17,-9! 18,-1! z", :navy),
+    shape("-30,1 -20,-3 0,-2 20,-3 30,1 20,6 0,7 -20,6 z", :straw),
+  ])
+}
+
+// Points along the top of the hat, for a bubble's tail to stop short of. They have to change with
+// the drawing above: the dome is just wider than its brim, and just higher than its crown.
+pub fn hat_top() -> List<Point> { dome(1.0, 31.0, 27.0) }
+
+const umbrella_length = 104.0
+
+fn umbrella_stick() -> Html {
+  Html.join([line("0,0 0,-{umbrella_length}", width: 2.0), line("0,-6 0,4 5,9 10,4", :brown, 3.5)])
+}
+
+fn furled_canopy() -> Html {
+  Html.join([
+    shape("0,-98! 7,-52 10,-26! 3,-30! -2,-25! -10,-28! -7,-52 z", :blue),
+    line("0,-96 2,-31|-7,-50 7,-46"),
+  ])
+}
+
+fn open_canopy() -> Html {
+  Html.join([
+    shape(
+      "-68,-60! -50,-87 0,-100 50,-87 68,-60! 51,-66 34,-59! 17,-66 0,-59! -17,-66 -34,-59! -51,-66 z",
+      :blue,
+    ),
+    line("0,-100 -24,-85 -34,-59|0,-100 0,-59|0,-100 24,-85 34,-59"),
+  ])
+}
+
+// Points along the top of the umbrella, and its spike. `unfolded` is from 0 to 1. They have to
+// change with the two canopies above: the dome rises from the open one's rim to just over its top,
+// and widens from the furled one's width to just over the open one's.
+pub fn umbrella_top(unfolded: F64) -> List<Point> {
+  dome(-60.0, mix(10.0, 69.0, unfolded), 41.0) + [point(0.0, -umbrella_length)]
+}
+
 // The part of a thing that always looks the same.
 pub fn rigid_part(thing: Thing) -> Html {
   match thing {
     :suitcase | :ribbon | :scarf => ""
-    :hat => Html.join([
-      shape("-18,0! -16,-18 -8,-24 0,-21 8,-24 16,-18 18,0! z", :straw),
-      shape("-18,-1! -17,-9! 17,-9! 18,-1! z", :navy),
-      shape("-30,1 -20,-3 0,-2 20,-3 30,1 20,6 0,7 -20,6 z", :straw),
-    ])
-    :umbrella => Html.join([line("0,0 0,-104", width: 2.0), line("0,-6 0,4 5,9 10,4", :brown, 3.5)])
+    :hat => hat()
+    :umbrella => umbrella_stick()
     :flower => flower()
     :bear => bear()
     :glasses => glasses()
@@ -108,10 +155,7 @@ pub fn folded_part(thing: Thing) -> Html? {
       line("-12,20 5,21|-12,40 4,41|-13,60 3,61|6,30 14,29|6,48 15,47", :orange, 4.0),
       line("-12,80 -13,88|-7,80 -7,88|-2,80 -2,88|3,80 4,88|8,64 8,71|14,63 15,70"),
     ])
-    :umbrella => Html.join([
-      shape("0,-98! 7,-52 10,-26! 3,-30! -2,-25! -10,-28! -7,-52 z", :blue),
-      line("0,-96 2,-31|-7,-50 7,-46"),
-    ])
+    :umbrella => furled_canopy()
     :suitcase | :hat | :flower | :bear | :glasses => none
   }
 }
@@ -148,31 +192,9 @@ pub fn unfolded_part(spot: Spot) -> Html? {
       shape("-3,-5! 12,-6! 11,84! -4,85! z", :yellow),
       line("90,14 97,15|91,28 98,29|91,42 98,43|92,56 99,57|93,70 100,71"),
     ])
-    :umbrella_open => Html.join([
-      shape(
-        "-68,-60! -50,-87 0,-100 50,-87 68,-60! 51,-66 34,-59! 17,-66 0,-59! -17,-66 -34,-59! -51,-66 z",
-        :blue,
-      ),
-      line("0,-100 -24,-85 -34,-59|0,-100 0,-59|0,-100 24,-85 34,-59"),
-    ])
+    :umbrella_open => open_canopy()
     else => none
   }
-}
-
-// Points along the upper half of an oval that's centred at this height.
-fn dome(y: F64, x_radius: F64, y_radius: F64) -> List<Point> {
-  List.filled_by(37, i => {
-    spoke = point(1.0, 0.0).turned(-5.0 * F64(i))
-    point(spoke.x * x_radius, y + spoke.y * y_radius)
-  })
-}
-
-// Points along the top of the hat, when it's worn or carried.
-pub fn hat_top() -> List<Point> { dome(1.0, 31.0, 27.0) }
-
-// Points along the top of the umbrella, and its spike. `unfolded` is from 0 to 1.
-pub fn umbrella_top(unfolded: F64) -> List<Point> {
-  dome(-60.0, mix(10.0, 69.0, unfolded), 41.0) + [point(0.0, -104.0)]
 }
 
 test "a thing has a folded part exactly if it unfolds in every spot where it's lent" {
