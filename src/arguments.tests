@@ -16,11 +16,6 @@ fn faults_of(words: [Text]) -> List<Text> {
   []
 }
 
-fn is_accepted(words: [Text]) -> Bool {
-  _ = wishes_of(words) catch _ { return false }
-  true
-}
-
 fn is_told(words: [Text], phrase: Str) -> Bool {
   faults_of(words).any(fault => fault.contains(phrase))
 }
@@ -43,8 +38,9 @@ test "things and a length are refused just when no loop has them" {
     things = gifts.filter(thing => ((chosen >> (Int(thing) - 1)) & 1) == 1)
     words = typed("--with", things.map(gift_name)) + typed_laps(laps)
     wished = Wishes { things, laps }
-    expect is_accepted(words) == loops.any(candidate => wished.allow(candidate.deeds))
-    if is_accepted(words) { expect wishes_of(words) == wished }
+    is_accepted = faults_of(words).is_empty()
+    expect is_accepted == loops.any(candidate => wished.allow(candidate.deeds))
+    if is_accepted { expect wishes_of(words) == wished }
   }
 }
 
@@ -65,8 +61,9 @@ test "a cast is refused just when no loop has its gifts, and a lap for each of i
 
       words = typed("--cast", [people.join(",")]) + typed_laps(laps)
       wished = Wishes { things, laps, cast: parts }
-      expect is_accepted(words) == loops.any(candidate => wished.allow(candidate.deeds))
-      if is_accepted(words) { expect wishes_of(words) == wished }
+      is_accepted = faults_of(words).is_empty()
+      expect is_accepted == loops.any(candidate => wished.allow(candidate.deeds))
+      if is_accepted { expect wishes_of(words) == wished }
     }
   }
 }
@@ -74,8 +71,9 @@ test "a cast is refused just when no loop has its gifts, and a lap for each of i
 test "a slot is accepted just when it's from 60 to 300 seconds, and is all that it wishes" {
   for seconds in -10..=400 {
     words = typed("--seconds", ["{seconds}"])
-    expect is_accepted(words) == (60 <= seconds <= 300)
-    if is_accepted(words) { expect wishes_of(words) == Wishes { seconds } }
+    is_accepted = faults_of(words).is_empty()
+    expect is_accepted == (60 <= seconds <= 300)
+    if is_accepted { expect wishes_of(words) == Wishes { seconds } }
   }
 }
 

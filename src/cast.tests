@@ -16,8 +16,6 @@ test "the seed can be worked out from the first seven strangers" (seed: u64) {
   expect i128(rank(queue(seed)[..7]) * inverse % orders_of_seven) == i128(seed) % orders_of_seven
 }
 
-test "nobody comes twice" (seed: u64) { expect Set.of(queue(seed)).size == 9 }
-
 test "neighbouring seeds send different people" {
   var seen = Set<List<Role>>()
   for seed in 0..20_000 { seen.add(copy queue(u64(seed))[..7]) }

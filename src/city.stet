@@ -27,4 +27,8 @@ pub fn is_name(name: Str) -> Bool {
 }
 
 // Names that differ only in capitals or accents are of the same city.
-pub fn is_same(one: Str, other: Str) -> Bool { spelling(one) == spelling(other) }
+pub fn is_same(one: Str, other: Str) -> Bool {
+  claim if one == other { result }
+
+  spelling(one) == spelling(other)
+}

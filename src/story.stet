@@ -64,7 +64,7 @@ pub data Story {
 fn cities(own_right: Str, own_wrong: Str, wished: Wishes) -> (Text, Text) {
   require not city.is_same(own_right, own_wrong)
 
-  claim not city.is_same(result.0, result.1) and result.0 != result.1
+  claim not city.is_same(result.0, result.1)
 
   match (wished.right_city, wished.wrong_city) {
     (some(right), some(wrong)) => (right, wrong)
@@ -138,7 +138,7 @@ fn cast_to_order(kindnesses: Chain, queue: [Role], wished: Wishes) -> List<Visit
 pub fn Story.new(seed: u64, wished: Wishes = Wishes {}) -> Story {
   claim goes_round(result.visits)
   claim 7 <= result.visits.size <= 9
-  claim result.seed == seed and result.right_city != result.wrong_city
+  claim result.seed == seed
   claim not city.is_same(result.right_city, result.wrong_city)
 
   // A city that's wished for is named as it was typed.
